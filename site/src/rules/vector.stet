@@ -1,0 +1,9 @@
+// A position or a velocity on the mountain, with x pointing uphill and y pointing up.
+pub data Vector { x: F64 = 0.0, y: F64 = 0.0 }
+pub Vector is vector
+
+pub fn Vector.length(self) -> F64 { (@x * @x + @y * @y).sqrt() }
+pub fn Vector.dot(self, other: Vector) -> F64 { @x * other.x + @y * other.y }
+
+// A vector of length one, which leans this many radians to the right of straight up.
+pub fn upward(tilt: F64) -> Vector { Vector { x: tilt.sin(), y: tilt.cos() } }
