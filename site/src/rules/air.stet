@@ -15,7 +15,7 @@ const air_by_mile = [
 pub const thickest_air = 1000 * feet_per_mile
 
 // The mass that the rotors can hold up at base camp, at full spin.
-const base_lift_grams = 3240
+const base_lift_grams = 3600
 
 pub fn air_at(height: Feet) -> Int {
   claim 0 < result <= thickest_air

@@ -3,8 +3,8 @@ test "the air follows Mars's own, to within one part in a hundred" (height: Feet
   expect (F64(air_at(height)) / F64(thickest_air) / real).is_near(1.0, 0.01)
 }
 
-expect lift_grams(0) == 3240
-expect lift_grams(5 * 5280) == 1568
+expect lift_grams(0) == 3600
+expect lift_grams(5 * 5280) == 1742
 
 type Mass = Int where 800 <= it <= 1800
 

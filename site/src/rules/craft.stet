@@ -1,0 +1,231 @@
+// The helicopter in motion: spinning up, flying, hopping, landing and resting.
+import ./kit { Kit }
+import ./mountain { Mountain }
+import ./physics { tick_seconds }
+import ./vector { Vector, upward }
+
+// The craft meets the ground as a circle of this radius.
+pub const radius = 1.3
+
+// Ground counts as a cliff if the upward part of its normal is less than this, at about 32 degrees.
+const cliff_normal = 0.85
+
+// Tilts are in radians.
+const most_flying_tilt = 0.55
+const most_resting_tilt = 0.32
+
+// The rotors go from still to full spin in this time.
+const spin_up_seconds = 0.4
+pub const winding_seconds = 0.7
+
+pub type Steering = left | straight | right
+pub data Controls { spins: Bool = false, steering: Steering = :straight }
+
+pub type Crash = hard_landing | hit_cliff
+pub type Stance = resting | flying | wrecked(Crash)
+pub type Event = took_off | hopped | bumped(speed: F64) | landed | crashed
+
+pub data Craft {
+  kit: Kit,
+  position: Vector,
+  velocity: Vector = Vector {},
+  stance: Stance = :resting,
+  tilt: F64 = 0.0,
+  // These two go from 0 to 1.
+  spin: F64 = 0.0,
+  crouch: F64 = 0.0,
+  // Holding the rotors on to soften a landing mustn't start another hop, so that needs a new press.
+  awaits_release: Bool = false,
+}
+
+pub fn Craft.parked(take kit: Kit, mountain: Mountain, x: F64) -> Craft {
+  claim identical(result.kit, kit) and result.stance == :resting
+
+  Craft { kit, position: mountain.surface(x) + Vector { y: radius } }
+}
+
+pub fn Craft.can_fly(self) -> Bool { physics.can_fly(@kit.grams, @position.y) }
+pub fn Craft.is_in_sun(self, mountain: Mountain) -> Bool { mountain.is_sunny(@position) }
+
+// Moves the craft on by one tick. `wind` is the speed of the air toward the summit.
+pub fn Craft.tick(edit self, mountain: Mountain, controls: Controls, wind: F64) -> Event? {
+  // Nothing that happens in flight adds a part or takes one away.
+  claim identical(@kit.pieces, old @kit.pieces) and @kit.grams == old @kit.grams
+
+  // Charge only comes from resting in sunlight.
+  claim if @kit.charge > old @kit.charge { old @stance == :resting and old @is_in_sun(mountain) }
+
+  match @stance {
+    :resting => @rest(mountain, controls)
+    :flying => @fly(mountain, controls, wind)
+    :wrecked(_) => none
+  }
+}
+
+fn Craft.rest(edit self, mountain: Mountain, controls: Controls) -> Event? {
+  if not controls.spins { @awaits_release = false }
+  @lean(mountain, controls)
+  if @can_fly() { @take_off(mountain, controls.spins) } else { @wind_up(mountain, controls.spins) }
+}
+
+fn Craft.take_off(edit self, mountain: Mountain, spins: Bool) -> Event? {
+  @crouch = 0.0
+  if not spins {
+    @idle(mountain)
+    return none
+  }
+
+  @turn_rotors(true)
+  if @thrust().y <= 0.0 { return none }
+  @leave_ground(2.0)
+  :took_off
+}
+
+// The spring lets go when it's fully wound, or as soon as the winding stops.
+fn Craft.wind_up(edit self, mountain: Mountain, spins: Bool) -> Event? {
+  if spins and not @awaits_release and @kit.spend(physics.winding_cost) {
+    @spin = approach(@spin, 1.0, 1.0 / spin_up_seconds)
+    @crouch = approach(@crouch, 1.0, 1.0 / winding_seconds)
+    if @crouch < 1.0 { return none }
+  }
+
+  // A brush of the key isn't meant as a hop.
+  if @crouch < 0.1 {
+    @crouch = 0.0
+    @idle(mountain)
+    return none
+  }
+
+  @leave_ground(physics.hop_speed(@kit.grams, @crouch))
+  :hopped
+}
+
+fn Craft.idle(edit self, mountain: Mountain) {
+  @turn_rotors(false)
+  if @is_in_sun(mountain) { @kit.bask() }
+}
+
+fn Craft.leave_ground(edit self, speed: F64) {
+  @stance = :flying
+  @velocity = upward(@tilt) * speed
+  @crouch = 0.0
+}
+
+// On the ground the craft leans as it's steered. Otherwise it straightens up as it spins, and sags
+// toward a missing leg when it's idle.
+fn Craft.lean(edit self, mountain: Mountain, controls: Controls) {
+  if controls.steering != :straight {
+    @tilt = approach(@tilt, controls.steering.sign() * most_resting_tilt, 0.7)
+  } else if not controls.spins {
+    slope = (mountain.ground_at(@position.x + 1.0) - mountain.ground_at(@position.x - 1.0)) / 2.0
+    @tilt = approach(@tilt, (@sag() - slope).clamp(-most_resting_tilt, most_resting_tilt), 1.2)
+  } else if @kit.has(:stabilizer) {
+    @tilt = approach(@tilt, 0.0, 0.5)
+  }
+}
+
+fn Craft.sag(self) -> F64 {
+  match (@kit.has(:rear_leg), @kit.has(:front_leg)) {
+    (true, false) => 0.25
+    (false, true) => -0.25
+    else => 0.0
+  }
+}
+
+fn Craft.fly(edit self, mountain: Mountain, controls: Controls, wind: F64) -> Event? {
+  @turn_rotors(controls.spins or @is_braking(mountain))
+  @steer(controls.steering, wind)
+  drag = physics.drag(@kit.grams, @position.y, @velocity - Vector { x: wind })
+  @velocity += (@thrust() + drag) * tick_seconds
+  @position += @velocity * tick_seconds
+  @awaits_release = controls.spins
+
+  (back, front) = mountain.bounds()
+  if @position.x < back or @position.x > front {
+    @position.x = @position.x.clamp(back, front)
+    @velocity.x = 0.0
+  }
+
+  @meet_ground(mountain)
+}
+
+fn Craft.thrust(self) -> Vector { physics.thrust(@kit.grams, @position.y, @tilt, @spin) }
+
+fn Craft.turn_rotors(edit self, is_wanted: Bool) {
+  is_powered = is_wanted and @kit.spend(physics.spin_cost)
+  @spin = approach(@spin, if is_powered { 1.0 } else { 0.0 }, 1.0 / spin_up_seconds)
+}
+
+// The height gauge sees the ground coming, and runs the rotors by itself if the craft is falling
+// too fast to slow down later.
+pub fn Craft.is_braking(self, mountain: Mountain) -> Bool {
+  claim if result { @kit.has(:gauge) }
+
+  if not @kit.has(:gauge) or @velocity.y >= 0.0 { return false }
+  drop = @position.y - radius - mountain.ground_at(@position.x) + @velocity.y * spin_up_seconds
+  braking = physics.thrust(@kit.grams, @position.y, @tilt, 1.0).y
+  gentle = 0.55 * @kit.safe_landing_speed()
+  @velocity.y * @velocity.y > gentle * gentle + 2.0 * max(braking, 0.0) * max(drop, 0.0)
+}
+
+// Without its stabilizer, the craft stays at whatever tilt it was left at, and gusts rock it.
+fn Craft.steer(edit self, steering: Steering, wind: F64) {
+  claim identical(@kit, old @kit)
+
+  if steering != :straight {
+    @tilt = approach(@tilt, steering.sign() * most_flying_tilt, 1.8)
+  } else if @kit.has(:stabilizer) {
+    @tilt = approach(@tilt, 0.0, 1.8)
+  } else {
+    @tilt = (@tilt + 0.03 * wind * tick_seconds).clamp(-most_flying_tilt, most_flying_tilt)
+  }
+}
+
+fn Craft.meet_ground(edit self, mountain: Mountain) -> Event? {
+  contact = mountain.nearest_ground(@position)
+  gap = (@position - contact).length()
+  if gap >= radius { return none }
+  normal = (@position - contact) / gap
+  @position = contact + normal * radius
+  impact = -@velocity.dot(normal)
+  if impact <= 0.0 { return none }
+
+  is_cliff = normal.y < cliff_normal
+  if impact > if is_cliff { @kit.safe_bump_speed() } else { @kit.safe_landing_speed() } {
+    @stance = :wrecked(if is_cliff { :hit_cliff } else { :hard_landing })
+    @halt()
+    return :crashed
+  }
+
+  @velocity += normal * (impact * if is_cliff { 1.25 } else { 1.0 })
+  if not is_cliff { @skid(impact) }
+  if @stance == :resting { :landed } else if impact > 1.0 { :bumped(impact) } else { none }
+}
+
+// The harder the craft is pressed to the ground, the sooner it stops sliding.
+fn Craft.skid(edit self, impact: F64) {
+  speed = @velocity.length()
+  grip = 0.7 * impact + 14.0 * tick_seconds
+  if speed > grip {
+    @velocity *= (speed - grip) / speed
+  } else {
+    @stance = :resting
+    @velocity = Vector {}
+  }
+}
+
+fn Craft.halt(edit self) {
+  @velocity = Vector {}
+  @spin = 0.0
+}
+
+table Steering.sign(self) -> F64 {
+  :left     => -1.0
+  :straight => 0.0
+  :right    => 1.0
+}
+
+// Moves a value toward its goal for one tick, at this rate a second.
+fn approach(value: F64, goal: F64, rate: F64) -> F64 {
+  goal.clamp(value - rate * tick_seconds, value + rate * tick_seconds)
+}

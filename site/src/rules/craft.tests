@@ -1,0 +1,130 @@
+import ./camp { Camp }
+import ./kit { without }
+import ./part { Part }
+
+const spinning = Controls { spins: true }
+
+fn kit_without(parts: [Part]) -> Kit {
+  var kit = Kit()
+  for part in parts { kit = without(kit, part, 0.0) }
+  kit
+}
+
+fn parked(camp: Camp, missing: [Part] = []) -> Craft {
+  mountain = Mountain(1)
+  Craft.parked(kit_without(missing), mountain, mountain.flag(camp).x)
+}
+
+// A craft that's in the air over a camp.
+fn aloft(camp: Camp, height: F64, velocity: Vector, missing: [Part] = []) -> Craft {
+  craft = parked(camp, missing)
+  Craft { ..craft, position: craft.position + Vector { y: height }, velocity, stance: :flying }
+}
+
+fn run(edit craft: Craft, seconds: F64, controls: Controls = Controls {}) -> List<Event> {
+  mountain = Mountain(1)
+  var events = List<Event>()
+  for _ in 0..(seconds * 120.0).round().to_int_clamped() {
+    if craft.tick(mountain, controls, 0.0) is some(event) { events.push(event) }
+  }
+
+  events
+}
+
+// What the rotors hold up, in grams, as measured by how the craft speeds up in one tick.
+fn measured_lift(take craft: Craft) -> F64 {
+  craft.spin = 1.0
+  _ = run(edit craft, tick_seconds, spinning)
+  (craft.velocity.y / tick_seconds / 7.0 + 1.0) * F64(craft.kit.grams)
+}
+
+test "lift comes from the air where the craft is now, and not from the ground below it" {
+  for miles in 1..=13 {
+    craft = aloft(:base, 30.0 * F64(miles) - radius, Vector {})
+    expect (measured_lift(craft) / (3600.0 * (-F64(miles) / 6.9).exp())).is_near(1.0, 0.01)
+  }
+}
+
+test "in thick air the craft spins up before it lifts off" {
+  var craft = parked(:base)
+  expect run(edit craft, 0.25, spinning) == []
+  expect run(edit craft, 1.0, spinning) == [:took_off]
+  expect craft.position.y > 4.0 and craft.kit.charge == 100_000 - 150 * 56
+}
+
+test "in thin air it hops and comes down, and holding on doesn't make it hop again" {
+  var craft = parked(:frost)
+  expect run(edit craft, 8.0, spinning) == [:hopped, :landed]
+  _ = run(edit craft, 0.1)
+  expect run(edit craft, 1.0, spinning) == [:hopped]
+}
+
+test "letting go early makes a small hop, and a brush of the key makes none" {
+  var craft = parked(:frost)
+  expect run(edit craft, 0.05, spinning) + run(edit craft, 1.0) == []
+  expect run(edit craft, 0.3, spinning) + run(edit craft, 0.01) == [:hopped]
+  expect 4.0 < craft.velocity.y < 5.0
+}
+
+test "with no charge the rotors won't turn" {
+  var craft = aloft(:base, 20.0, Vector {})
+  while craft.kit.spend(1000) {}
+  _ = run(edit craft, 1.0, spinning)
+  expect craft.spin == 0.0 and craft.velocity.y < -5.0
+}
+
+test "the solar wing charges three times as fast, and nothing charges in the shade" {
+  var winged = parked(:base), bare = parked(:base, [:solar_wing])
+  mountain = Mountain(1)
+  var x = mountain.flag(:brink).x
+  while mountain.ground_at(x) - mountain.ground_at(x - 1.0) > 0.6
+      or x > mountain.flag(:brink).x - 9.0 {
+    x -= 1.0
+  }
+
+  var shaded = Craft.parked(Kit(), mountain, x - 3.0)
+  expect winged.kit.spend(50_000) and bare.kit.spend(50_000) and shaded.kit.spend(50_000)
+  _ = run(edit winged, 1.0) + run(edit bare, 1.0) + run(edit shaded, 1.0)
+  expect [winged.kit.charge, bare.kit.charge, shaded.kit.charge] == [82_400, 60_800, 50_000]
+}
+
+fn stance_after_drop(speed: F64, missing: [Part]) -> Stance {
+  var craft = aloft(:base, 0.01, Vector { y: -speed }, missing)
+  _ = run(edit craft, 1.0)
+  craft.stance
+}
+
+test "each leg lets the craft land harder" {
+  expect stance_after_drop(11.5, []) == :resting
+  expect stance_after_drop(12.5, []) == :wrecked(:hard_landing)
+  expect stance_after_drop(9.5, [:rear_leg]) == :resting
+  expect stance_after_drop(10.5, [:front_leg]) == :wrecked(:hard_landing)
+  expect stance_after_drop(7.5, [:rear_leg, :front_leg]) == :resting
+  expect stance_after_drop(8.5, [:rear_leg, :front_leg]) == :wrecked(:hard_landing)
+}
+
+test "the roll cage survives a cliff that wrecks a bare craft" {
+  mountain = Mountain(1)
+  var x = mountain.flag(:brink).x
+  while mountain.ground_at(x) > mountain.flag(:brink).y - 15.0 { x -= 0.1 }
+  for has_cage in [true, false] {
+    var craft = aloft(:base, 0.0, Vector { x: 11.0 }, if has_cage { [] } else { [:cage] })
+    craft.position = mountain.surface(x) - Vector { x: 2.5 }
+    _ = run(edit craft, 0.4)
+    expect craft.stance == if has_cage { :flying } else { :wrecked(:hit_cliff) }
+  }
+}
+
+test "the height gauge brakes a fall that wrecks a craft without one" {
+  var gauged = aloft(:base, 40.0, Vector {}), blind = aloft(:base, 40.0, Vector {}, [:gauge])
+  expect run(edit gauged, 10.0) == [:landed]
+  expect run(edit blind, 10.0) == [:crashed]
+}
+
+test "the stabilizer levels the craft, which otherwise stays tilted" {
+  var steady = aloft(:base, 50.0, Vector {}), loose = aloft(:base, 50.0, Vector {}, [:stabilizer])
+  right = Controls { steering: :right }
+  _ = run(edit steady, 0.5, right) + run(edit loose, 0.5, right)
+  _ = run(edit steady, 0.5) + run(edit loose, 0.5)
+  expect steady.tilt == 0.0 and loose.tilt == 0.55
+}
