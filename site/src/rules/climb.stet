@@ -1,0 +1,170 @@
+// One attempt on one mountain: the craft, the route that it has taken, and its checkpoints.
+import json { Json }
+import ./camp { Camp }
+import ./craft { Controls, Craft, Event }
+import ./kit { Kit, Piece }
+import ./mountain { Mountain, Seed }
+import ./part { Part }
+import ./physics { ticks_per_second }
+import ./vector { Vector }
+
+// The route gets a new point each time that the craft has gone this far.
+const route_spacing = 1.5
+
+pub data Waypoint is Json { x: F64, y: F64, is_hop: Bool = false }
+
+// The kit has both the parts on the craft and those on the ground, so a checkpoint restores both.
+pub data Checkpoint is Json { camp: Camp, kit: Kit, x: F64, route_size: Size }
+
+// All that's needed to carry on another day.
+pub data Logbook is Json {
+  seed: Seed,
+  earlier: List<Checkpoint>,
+  latest: Checkpoint,
+  route: List<Waypoint>,
+  ticks: Size,
+  crashes: Size,
+}
+
+pub type Climb {
+  pub readonly mountain: Mountain,
+  pub readonly craft: Craft,
+  pub readonly earlier: List<Checkpoint> = [],
+  pub readonly latest: Checkpoint,
+  pub readonly route: List<Waypoint> = [],
+  pub readonly ticks: Size = 0,
+  pub readonly crashes: Size = 0,
+  // Whether the craft last left the ground by a hop.
+  pub readonly is_hopping: Bool = false,
+}
+
+pub fn Climb.new(seed: Seed) -> Climb {
+  mountain = Mountain(seed)
+  start = Checkpoint { camp: :base, kit: Kit(), x: mountain.flag(:base).x, route_size: 0 }
+  Climb { craft: Craft.parked(start.kit, mountain, start.x), mountain, latest: start }
+}
+
+pub fn Climb.checkpoints(self) -> List<Checkpoint> { @earlier + [@latest] }
+pub fn Climb.is_finished(self) -> Bool { @latest.camp == :summit }
+pub fn Climb.seconds(self) -> Int { @ticks / ticks_per_second }
+pub fn Climb.is_at_stop(self) -> Bool { @craft.stance == :resting and not @is_finished() }
+
+// The camp that this part of the mountain leads up to.
+pub fn Climb.goal(self) -> Camp { @mountain.camp_ahead(@craft.position.x) }
+
+// Gusts come and go, and blow both ways.
+pub fn Climb.wind(self) -> F64 {
+  time = F64(@ticks) / F64(ticks_per_second) + F64(@mountain.seed)
+  @goal().gusts * (2.6 * (0.37 * time).sin() + 1.4 * (1.1 * time).sin())
+}
+
+pub fn Climb.tick(edit self, controls: Controls) -> Event? {
+  claim identical(@craft.kit.pieces, old @craft.kit.pieces)
+
+  // The checkpoint is either left alone, or it holds just what the craft has now.
+  claim identical(@latest, old @latest) or identical(@latest.kit, @craft.kit)
+
+  // Landing at a camp saves one, unless a higher camp has been reached.
+  claim if result == :landed and @mountain.camp_at(@craft.position.x) is some(camp) {
+    Int(camp) < Int(old @latest.camp)
+      or (@latest.camp == camp and identical(@latest.kit, @craft.kit))
+  }
+
+  // A crash is never saved, and falling back to a lower camp doesn't cost a higher checkpoint.
+  claim if @craft.stance is :wrecked(_) { identical(@latest, old @latest) }
+  claim Int(@latest.camp) >= Int(old @latest.camp)
+
+  if @is_finished() or @craft.stance is :wrecked(_) { return none }
+  event = @craft.tick(@mountain, controls, @wind())
+  @ticks += 1
+  if event is some(:took_off | :hopped) { @is_hopping = event == :hopped }
+  if event == :crashed { @crashes += 1 }
+  @extend_route(is_turning_point: event is not none)
+
+  // Saving at takeoff too means that a crash doesn't undo the charging and the choices made at
+  // camp.
+  if event is some(:landed | :took_off | :hopped) { @save_if_at_camp() }
+  event
+}
+
+fn Climb.extend_route(edit self, is_turning_point: Bool = false) {
+  here = @craft.position
+  is_far = if @route.last() is some(last) {
+    (here - Vector { x: last.x, y: last.y }).length() >= route_spacing
+  } else {
+    true
+  }
+
+  if is_far or is_turning_point {
+    @route.push(Waypoint { x: here.x.round_to(1), y: here.y.round_to(1), is_hop: @is_hopping })
+  }
+}
+
+fn Climb.save_if_at_camp(edit self) {
+  camp = @mountain.camp_at(@craft.position.x) else return
+  if Int(camp) < Int(@latest.camp) { return }
+  if camp != @latest.camp { @earlier.push(@latest) }
+  @latest = Checkpoint { camp, kit: @craft.kit, x: @craft.position.x, route_size: @route.size }
+}
+
+// Leaves a part on the ground where the craft stands. Returns false if that can't be done now.
+pub fn Climb.discard(edit self, part: Part) -> Bool {
+  claim result == (old @is_at_stop() and part.is_removable and old @craft.kit.has(part))
+  claim if not result { identical(self, old self) }
+  claim if result {
+    identical(@craft.kit.pieces, old @craft.kit.pieces + [Piece { part, x: @craft.position.x }])
+  }
+
+  claim identical(@latest, old @latest) and identical(@earlier, old @earlier)
+
+  @is_at_stop() and @craft.kit.discard(part, @craft.position.x)
+}
+
+// Goes back to the latest checkpoint. The clock isn't turned back.
+pub fn Climb.restore(edit self) {
+  claim identical(@craft.kit, old @latest.kit) and @craft.stance == :resting
+  claim identical(@latest, old @latest) and identical(@earlier, old @earlier)
+
+  @craft = Craft.parked(@latest.kit, @mountain, @latest.x)
+  @route.truncate(@latest.route_size)
+}
+
+// Goes back to one of `checkpoints()`, and forgets those above it.
+pub fn Climb.go_back_to(edit self, index: Size) {
+  require index <= @earlier.size
+  claim identical(@craft.kit, (old @checkpoints())[index].kit)
+  claim identical(@checkpoints(), (old @checkpoints())[..index + 1])
+
+  if index < @earlier.size {
+    @latest = @earlier[index]
+    @earlier.truncate(index)
+  }
+
+  @restore()
+}
+
+pub fn Climb.logbook(self) -> Logbook {
+  claim identical(result.latest, @latest) and identical(result.earlier, @earlier)
+
+  route = @route[..min(@latest.route_size, @route.size)]
+  Logbook {
+    seed: @mountain.seed,
+    earlier: @earlier,
+    latest: @latest,
+    route,
+    ticks: @ticks,
+    crashes: @crashes,
+  }
+}
+
+// Carries on from a logbook's latest checkpoint.
+pub fn Climb.resume(take logbook: Logbook) -> Climb {
+  claim identical(result.craft.kit, old logbook.latest.kit)
+  claim identical(result.latest, old logbook.latest)
+    and identical(result.earlier, old logbook.earlier)
+
+  Logbook { seed, earlier, latest, route, ticks, crashes } = take logbook
+  mountain = Mountain(seed)
+  craft = Craft.parked(latest.kit, mountain, latest.x)
+  Climb { mountain, craft, earlier, latest, route, ticks, crashes }
+}

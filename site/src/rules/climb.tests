@@ -1,0 +1,96 @@
+import json
+
+const spinning = Controls { spins: true }
+
+fn run(edit climb: Climb, seconds: Int, controls: Controls = Controls {}) {
+  for _ in 0..seconds * 120 { _ = climb.tick(controls) }
+}
+
+// Sets the craft down gently, as if it had flown there.
+fn land_at(edit climb: Climb, x: F64) {
+  climb.craft.position = climb.mountain.surface(x) + Vector { y: 1.5 }
+  climb.craft.stance = :flying
+  while climb.craft.stance == :flying { _ = climb.tick(Controls {}) }
+}
+
+fn land_at_camp(edit climb: Climb, camp: Camp) { land_at(edit climb, climb.mountain.flag(camp).x) }
+
+test "a part can be left at any stop, but not in the air" {
+  var climb = Climb(1)
+  run(edit climb, 1, spinning)
+  expect not climb.discard(:radio)
+  land_at(edit climb, 85.0)
+  expect climb.mountain.camp_at(85.0) is none
+  expect climb.discard(:radio)
+}
+
+test "a checkpoint gives back the parts and the charge that it saved" {
+  var climb = Climb(1)
+  expect climb.discard(:camera) and climb.craft.kit.spend(12_345)
+  land_at_camp(edit climb, :foothills)
+  land_at(edit climb, climb.latest.x + 12.0)
+  expect climb.discard(:battery)
+  run(edit climb, 1, spinning)
+  climb.restore()
+  expect climb.craft.kit.pieces.map(piece => piece.part) == [:camera]
+  expect climb.craft.kit.charge == 87_655 and climb.craft.kit.grams == 1730
+  expect climb.route.all(point => point.x < climb.latest.x + 1.0)
+}
+
+test "a part that's left at a camp comes back until takeoff, and then stays gone" {
+  var climb = Climb(1)
+  expect climb.discard(:cage)
+  climb.restore()
+  expect climb.discard(:cage)
+  run(edit climb, 1, spinning)
+  climb.restore()
+  expect not climb.craft.kit.has(:cage)
+}
+
+test "going back to a lower camp forgets the higher ones, but landing at it doesn't" {
+  var climb = Climb(1)
+  for camp in [Camp.foothills, Camp.brink, Camp.foothills] { land_at_camp(edit climb, camp) }
+  expect climb.checkpoints().map(saved => saved.camp) == [:base, :foothills, :brink]
+  climb.go_back_to(1)
+  expect climb.checkpoints().map(saved => saved.camp) == [:base, :foothills]
+}
+
+test "landing on the summit ends the climb" {
+  var climb = Climb(1)
+  land_at_camp(edit climb, :summit)
+  finished = copy climb
+  run(edit climb, 2, spinning)
+  expect climb.is_finished() and not climb.discard(:radio) and climb == finished
+}
+
+type Move = hold(Controls, tenths: u8) | leave(Part) | drop_in(Camp) | restore | reload
+
+test "whatever a player does, the craft stays above ground and a checkpoint keeps its kit" (
+  seed: Seed,
+  moves: List<Move>,
+) {
+  var climb = Climb(seed), saved = Kit()
+  for move in moves {
+    match move {
+      :hold(controls, tenths) => for _ in 0..Int(tenths) * 12 {
+        before = copy climb.latest
+        _ = climb.tick(controls)
+        if climb.latest != before { saved = climb.craft.kit }
+        expect climb.craft.position.y > climb.mountain.ground_at(climb.craft.position.x) + 0.5
+      }
+      :leave(part) => _ = climb.discard(part)
+      :drop_in(camp) => if Int(camp) > Int(climb.latest.camp) and climb.is_at_stop() {
+        land_at_camp(edit climb, camp)
+        saved = climb.craft.kit
+      }
+      :restore => {
+        climb.restore()
+        expect climb.craft.kit == saved
+      }
+      :reload => {
+        climb = Climb.resume(json.decode<Logbook>(json.encode(climb.logbook())))
+        expect climb.craft.kit == saved
+      }
+    }
+  }
+}
