@@ -77,7 +77,7 @@ fn Craft.take_off(edit self, mountain: Mountain, spins: Bool) -> Event? {
 
   @turn_rotors(true)
   if @thrust().y <= 0.0 { return none }
-  @leave_ground(2.0)
+  @leave_ground(physics.takeoff_speed(@kit.grams, @position.y))
   :took_off
 }
 
@@ -98,6 +98,12 @@ fn Craft.wind_up(edit self, mountain: Mountain, spins: Bool) -> Event? {
 
   @leave_ground(physics.hop_speed(@kit.grams, @crouch))
   :hopped
+}
+
+// Skips the winding, to try out a full hop on a copy of the craft.
+pub fn Craft.spring_now(edit self) {
+  @spin = 1.0
+  @leave_ground(physics.hop_speed(@kit.grams, 1.0))
 }
 
 fn Craft.idle(edit self, mountain: Mountain) {

@@ -15,7 +15,7 @@ pub const spin_cost = 56
 pub const winding_cost = 90
 
 // The spring always stores the same energy, so it throws a lighter craft faster.
-const spring_energy = 44_000.0
+const spring_energy = 49_000.0
 
 // How thick the air is, where 1 is the air at base camp.
 pub fn density(y: F64) -> F64 { F64(air_at(feet_at(y))) / F64(thickest_air) }
@@ -26,6 +26,12 @@ pub fn can_fly(grams: Int, y: F64) -> Bool { lift_grams(feet_at(y)) * 100 >= gra
 // `crouch` is how far the spring was wound, from 0 to 1.
 pub fn hop_speed(grams: Int, crouch: F64) -> F64 {
   (2.0 * spring_energy * crouch / F64(grams)).sqrt()
+}
+
+// The spring helps a takeoff more as the rotors have less to spare, so flying shades into hopping.
+pub fn takeoff_speed(grams: Int, y: F64) -> F64 {
+  lift_per_weight = F64(lift_grams(feet_at(y))) / F64(grams)
+  hop_speed(grams, ((1.6 - lift_per_weight) / 0.45).clamp(0.06, 1.0))
 }
 
 // The push of the rotors, which goes by the square of their spin, together with gravity.

@@ -20,6 +20,7 @@ pub fn build(seed: Int) -> (List<F64>, List<F64>) {
 }
 
 const pad_width = camp_reach.to_int_clamped()
+const last_bench_rise = 2.0
 
 fn top(ground: [F64]) -> F64 { ground[ground.size - 1] }
 fn between(edit rng: Rng, low: F64, high: F64) -> F64 { low + (high - low) * rng.float() }
@@ -28,7 +29,7 @@ fn between(edit rng: Rng, low: F64, high: F64) -> F64 { low + (high - low) * rng
 fn add_stage(edit ground: List<F64>, edit rng: Rng, camp: Camp) {
   cliff_foot = camp.miles * units_per_mile - camp.cliff
   shares = List.filled_by(camp.ledges, _ => between(edit rng, 0.88, 1.12))
-  rise = (cliff_foot - top(ground)) / shares.sum()
+  rise = (cliff_foot - last_bench_rise - top(ground)) / shares.sum()
   for share in shares {
     slope = between(edit rng, 0.16, 0.3) * min(rise * share, 11.0)
     ledge = rise * share - slope
@@ -36,7 +37,7 @@ fn add_stage(edit ground: List<F64>, edit rng: Rng, camp: Camp) {
     add_cliff(edit ground, edit rng, ledge)
   }
 
-  add_bench(edit ground, edit rng, cliff_foot - top(ground), camp.cliff)
+  add_bench(edit ground, edit rng, last_bench_rise, camp.cliff)
   add_cliff(edit ground, edit rng, camp.cliff)
 }
 

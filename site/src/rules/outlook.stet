@@ -1,0 +1,75 @@
+// Looks ahead for the player: how high the craft can get, and where it will come down.
+import ./camp { Camp }
+import ./climb { Climb }
+import ./craft { Controls, Stance, radius, winding_seconds }
+import ./kit { Kit, launch_grams }
+import ./mountain { units_per_mile }
+import ./physics { tick_seconds, ticks_per_second }
+import ./vector { Vector }
+
+// The advice allows this much more than a cliff's height, for a hop that starts some way back and
+// leans as it goes. A very good pilot can do with less.
+const clearance = 2.6
+
+// How far the craft can rise from ground at this height, going straight up on full batteries.
+pub fn reach(kit: Kit, ground: F64) -> F64 { reach_of(kit.grams, kit.capacity(), ground) }
+
+fn reach_of(grams: Int, capacity: Int, ground: F64) -> F64 {
+  start = ground + radius
+  var y = start, speed = physics.takeoff_speed(grams, start), charge = capacity
+  if not physics.can_fly(grams, start) {
+    charge -= physics.winding_cost * (winding_seconds / tick_seconds).to_int_clamped(0, 999)
+  }
+
+  while speed > 0.0 {
+    charge -= physics.spin_cost
+    thrust = physics.thrust(grams, y, 0.0, if charge >= 0 { 1.0 } else { 0.0 })
+    speed += (thrust + physics.drag(grams, y, Vector { y: speed })).y * tick_seconds
+    y += speed * tick_seconds
+  }
+
+  y - start
+}
+
+// The most that the craft can weigh, to ten grams, and still get up the last cliff before a camp.
+pub fn weight_limit(camp: Camp, capacity: Int) -> Int {
+  foot = camp.miles * units_per_mile - camp.cliff
+  var light = 0, heavy = launch_grams / 10
+  while light < heavy {
+    middle = (light + heavy + 1) / 2
+    clears = reach_of(middle * 10, capacity, foot) >= camp.cliff + clearance
+    if clears { light = middle } else { heavy = middle - 1 }
+  }
+
+  light * 10
+}
+
+// The path that the camera expects, and how the craft will be at the end of it.
+pub data Forecast { path: List<Vector>, ending: Stance }
+
+// On the ground this shows a full hop at the present lean. In thick air it shows where the craft
+// would come down with its rotors off, since they're only ever tapped there.
+pub fn forecast(climb: Climb, controls: Controls) -> Forecast? {
+  claim if result is not none { climb.craft.kit.has(:camera) }
+
+  var craft = copy climb.craft
+  if not craft.kit.has(:camera) or climb.is_finished() { return none }
+  match craft.stance {
+    :resting if craft.can_fly() => return none
+    :resting => craft.spring_now()
+    :flying => {}
+    :wrecked(_) => return none
+  }
+
+  spins = climb.is_at_stop() or (controls.spins and not craft.can_fly())
+  wind = climb.wind()
+  var path = List<Vector>()
+  for tick in 0..5 * ticks_per_second {
+    _ = craft.tick(climb.mountain, Controls { spins }, wind)
+    if craft.stance != :flying { break }
+    if tick % 12 == 11 { path.push(craft.position) }
+  }
+
+  path.push(craft.position)
+  Forecast { path, ending: craft.stance }
+}
