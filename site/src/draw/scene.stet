@@ -1,0 +1,44 @@
+// Puts one frame together.
+import browser
+import ../rules/climb { Climb }
+import ./helicopter
+import ./land
+import ./lens { Lens }
+import ./paint { Pen }
+
+// All that moves on the screen but has no effect on the game.
+pub type Scene { lens: Lens, blade_angle: F64 = 0.0 }
+
+pub fn Scene.new(climb: Climb) -> Scene {
+  Scene { lens: Lens { focus: climb.craft.position }.aimed_at(climb) }
+}
+
+pub fn Scene.resize(edit self, width: F64, height: F64) {
+  @lens.width = width
+  @lens.height = height
+}
+
+pub fn Scene.advance(edit self, climb: Climb, seconds: F64) {
+  @lens.follow(climb, seconds)
+  @blade_angle += 38.0 * climb.craft.spin * seconds
+}
+
+// The pen is in CSS pixels.
+pub fn Scene.draw(self, pen: Pen, climb: Climb) {
+  pen.fill_style = "#d9a878"
+  pen.fill_rect(0, 0, @lens.width, @lens.height)
+
+  pen.save()
+  @enter_world(pen)
+  land.draw(pen, @lens, climb.mountain)
+  helicopter.draw(pen, climb.craft, @blade_angle)
+  land.draw_shade(pen, @lens, climb.mountain)
+  pen.restore()
+}
+
+// Changes the pen from pixels to world units.
+fn Scene.enter_world(self, pen: Pen) {
+  pen.translate(@lens.width / 2.0, @lens.height / 2.0)
+  pen.scale(@lens.scale(), -@lens.scale())
+  pen.translate(-@lens.focus.x, -@lens.focus.y)
+}
