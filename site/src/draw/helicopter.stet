@@ -97,8 +97,10 @@ fn airframe(pen: Pen) {
 // The two rotors turn against each other, and are seen from the side.
 fn rotors(pen: Pen, spin: F64, angle: F64) {
   for (y, turned) in [(0.8, angle), (1.12, 0.5 - angle)] {
+    if spin > 0.2 { oval(pen, "rgb(70 60 80 / {0.45 * spin})", 0.0, y, 2.1, 0.1) }
+
     if spin > 0.2 {
-      oval(pen, "rgb(255 244 230 / {0.3 * spin})", 0.0, y, 2.1, 0.1)
+      oval(pen, "rgb(255 244 230 / {0.4 * spin})", 0.0, y + 0.06, 2.1, 0.04)
     }
 
     half = 2.1 * max(turned.cos().abs(), 0.15)

@@ -25,7 +25,7 @@ pub fn draw(pen: Pen, lens: Lens, mountain: Mountain) {
   pen.clip()
   strata(pen, lens)
   for depth in [1.0, 2.6, 5.5, 10.0] {
-    polygon(pen, "rgb(38 10 24 / 0.17)", buried(outline, depth) + floor)
+    polygon(pen, "rgb(38 10 24 / 0.17)", buried(outline, depth) + copy floor)
   }
 
   buried_stones(pen, lens, mountain)
@@ -111,11 +111,20 @@ fn rim(pen: Pen, lens: Lens, mountain: Mountain) {
   pen.stroke()
 }
 
-// This goes on top of the craft, so a craft that can't charge is seen to be in the dark.
+// This goes on top of the craft, so a craft that can't charge is seen to be in the dark. It deepens
+// in thin layers, since a shadow with a hard edge looks like a ramp that could be landed on.
 pub fn draw_shade(pen: Pen, lens: Lens, mountain: Mountain) {
   (first, last) = lens.columns()
   xs = List.filled_by(last - first + 1, i => F64(first + i))
-  above = xs.map(x => (x, mountain.shade_at(x)))
-  below = xs.reversed().map(x => (x, mountain.ground_at(x)))
-  polygon(pen, "rgb(22 8 40 / 0.42)", above + below)
+  for layer in 0..8 {
+    depth = 0.1 * F64(layer * layer)
+    pen.begin_path()
+    for x in xs {
+      pen.line_to(x, max(mountain.shade_at(x) - depth, mountain.ground_at(x)))
+    }
+
+    for x in reverse xs { pen.line_to(x, mountain.ground_at(x)) }
+    pen.fill_style = "rgb(44 10 40 / 0.048)"
+    pen.fill()
+  }
 }

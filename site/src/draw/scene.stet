@@ -3,11 +3,13 @@ import browser
 import ../rules/climb { Climb }
 import ./helicopter
 import ./land
+import ./landmarks
+import ./sky
 import ./lens { Lens }
 import ./paint { Pen }
 
 // All that moves on the screen but has no effect on the game.
-pub type Scene { lens: Lens, blade_angle: F64 = 0.0 }
+pub type Scene { lens: Lens, seconds: F64 = 0.0, blade_angle: F64 = 0.0 }
 
 pub fn Scene.new(climb: Climb) -> Scene {
   Scene { lens: Lens { focus: climb.craft.position }.aimed_at(climb) }
@@ -19,18 +21,19 @@ pub fn Scene.resize(edit self, width: F64, height: F64) {
 }
 
 pub fn Scene.advance(edit self, climb: Climb, seconds: F64) {
+  @seconds += seconds
   @lens.follow(climb, seconds)
   @blade_angle += 38.0 * climb.craft.spin * seconds
 }
 
 // The pen is in CSS pixels.
 pub fn Scene.draw(self, pen: Pen, climb: Climb) {
-  pen.fill_style = "#d9a878"
-  pen.fill_rect(0, 0, @lens.width, @lens.height)
+  sky.draw(pen, @lens, @seconds)
 
   pen.save()
   @enter_world(pen)
   land.draw(pen, @lens, climb.mountain)
+  landmarks.draw(pen, @lens, climb, @seconds)
   helicopter.draw(pen, climb.craft, @blade_angle)
   land.draw_shade(pen, @lens, climb.mountain)
   pen.restore()

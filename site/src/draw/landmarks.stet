@@ -1,0 +1,67 @@
+// Draws what people have put on the mountain: the camps, and the parts that were left behind. The
+// pen is in world units.
+import browser
+import ../rules/camp { Camp }
+import ../rules/climb { Climb }
+import ../rules/kit { Piece }
+import ../rules/mountain { camp_reach }
+import ../rules/vector { Vector }
+import ./helicopter
+import ./lens { Lens }
+import ./paint { Pen, box, glow, hex, line, polygon, scatter }
+
+pub const flag_height = 5.2
+
+pub fn draw(pen: Pen, lens: Lens, climb: Climb, seconds: F64) {
+  (first, last) = lens.columns()
+  for camp in Camp.all {
+    flag = climb.mountain.flag(camp)
+    if F64(first) - camp_reach < flag.x < F64(last) + camp_reach {
+      draw_camp(pen, flag, climb.checkpoints().any(saved => saved.camp == camp), seconds)
+    }
+  }
+
+  pieces = climb.craft.kit.pieces
+  for index, piece in pieces {
+    spot = climb.mountain.surface(piece.x + offset(piece, pieces[..index]))
+    pen.save()
+    pen.translate(spot.x, spot.y + 0.25)
+    pen.rotate(scatter(Int(piece.part), 1) * 0.7 - 0.35)
+    helicopter.draw_loose(pen, piece.part)
+    pen.restore()
+  }
+}
+
+// Parts that were left at the same stop are laid out on both sides of it, clear of the craft.
+fn offset(piece: Piece, earlier: [Piece]) -> F64 {
+  place = earlier.count(other => (other.x - piece.x).abs() < 1.0)
+  (2.5 + 1.2 * F64(place / 2)) * if place % 2 == 0 { -1.0 } else { 1.0 }
+}
+
+// A camp's lights turn from amber to green once it holds a checkpoint.
+fn draw_camp(pen: Pen, flag: Vector, is_reached: Bool, seconds: F64) {
+  light = hex(if is_reached { 0x5ff2c0 } else { 0xffc247 })
+  pen.save()
+  pen.translate(flag.x, flag.y)
+  box(pen, "#3a3040", -camp_reach, -0.42, 2.0 * camp_reach, 0.44)
+  for mark in -3..=3 {
+    box(pen, "#e9dfd6", F64(mark) * 1.8 - 0.45, -0.26, 0.9, 0.12)
+  }
+
+  for x in [0.3 - camp_reach, camp_reach - 0.3] {
+    glow(pen, light, 0.55 + 0.3 * (3.0 * seconds).sin(), x, 0.25, 1.5)
+    box(pen, light.css(), x - 0.14, 0.0, 0.28, 0.42)
+  }
+
+  line(pen, "#f4ece4", 0.11, [(4.0, 0.0), (4.0, flag_height)])
+  polygon(pen, light.css(), pennant(4.05, flag_height, seconds))
+  pen.restore()
+}
+
+fn pennant(x: F64, y: F64, seconds: F64) -> List<(F64, F64)> {
+  List.filled_by(13, i => {
+    along = 1.0 - (F64(i) - 6.0).abs() / 6.0
+    ripple = 0.14 * along * (5.0 * along - 4.0 * seconds).sin()
+    (x + 2.0 * along, y - 0.6 + ripple + 0.6 * (6.0 - F64(i)) / 6.0)
+  })
+}
