@@ -1,12 +1,43 @@
-import test_tabs { css, open_tab, wait }
+import test_tabs { css, open_blank_tab, open_tab, wait }
+import ./helpers { checkpoint, logbook_at, new_climb, open_with }
 
 with test_tabs
 
 test "holding the up arrow lifts the craft away from the ground" {
-  tab = open_tab("/")
-  wait(100ms)
+  tab = new_climb()
+  wait(200ms)
   ground = tab.color_at(css(".stage"), 100.0, 560.0)
   tab.key_down("up")
   wait(2500ms)
   expect tab.color_at(css(".stage"), 100.0, 560.0).g > ground.g + 50
+}
+
+test "a link names the mountain, and a number that isn't one can't be started" {
+  tab = open_tab("/?mountain=77")
+  expect tab.value("Mountain") == "77"
+  tab.type("Mountain", "0")
+  expect tab.is_disabled("Start the climb") and tab.is_visible("Choose a mountain from 1 to 99999.")
+  tab.type("Mountain", "512")
+  tab.press("enter")
+  expect tab.address() == "/?mountain=512" and not tab.is_visible("Start the climb")
+}
+
+test "a saved climb is offered, and isn't replaced without asking" {
+  tab = open_with(logbook_at(checkpoint(:lava)))
+  tab.click("New climb")
+  expect tab.is_visible("Your climb to Lava Falls will be forgotten.")
+  tab.click("Cancel")
+  tab.reload()
+  expect tab.is_visible("Continue from Lava Falls")
+  tab.click("New climb")
+  tab.click("Start over")
+  tab.reload()
+  expect tab.is_visible("Start the climb") and not tab.is_visible("Continue from Lava Falls")
+}
+
+test "a damaged save or a bad link still leaves a game to start" {
+  tab = open_blank_tab()
+  tab.store(:local, "thin-air-ascent", `{"logbook":{"seed":1}}`)
+  tab.visit("/?mountain=everest")
+  expect tab.is_enabled("Start the climb")
 }

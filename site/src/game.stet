@@ -1,25 +1,87 @@
 // The state of the game, and the things that a player can do to it.
+import json { Json }
+import router
+import storage
+import widgets/toasts
 import ./draw/paint { Pen }
 import ./draw/scene { Scene }
 import ./input
-import ./rules/climb { Climb }
+import ./rules/climb { Climb, Logbook }
+import ./rules/craft { Event }
+import ./rules/mountain { Seed }
 import ./rules/physics { tick_seconds }
 
-pub var climb = Climb(1)
+data Saved is Json { logbook: Logbook? = none }
+
+live saved = storage.slot("thin-air-ascent", Saved {})
+
+// The climb to offer on the title screen. One that hasn't got past base camp isn't worth offering.
+pub live saved_climb: Logbook? = if @saved.value.logbook is some(logbook)
+    and logbook.latest.camp != :base {
+  logbook
+} else {
+  none
+}
+
+// The mountain that the title screen suggests, which a link can name.
+pub var suggested_seed = linked_seed() else random_seed()
+
+pub var climb = if @saved_climb is some(logbook) {
+  Climb.resume(logbook)
+} else {
+  Climb(@suggested_seed)
+}
+
+pub var is_on_title = true
 var scene = Scene(@climb)
 
 // Time that has passed, but is less than a whole tick.
 var unspent_seconds = 0.0
 
+pub live is_running = not @is_on_title and not @climb.is_finished()
+
+fn linked_seed() -> Seed? { Seed.of(try (try router.query("mountain")).to_int()) }
+pub fn random_seed() -> Seed { 1 + Random.below(99_999) }
+
+pub fn start(seed: Seed) {
+  play(Climb(seed))
+  save()
+}
+
+pub fn resume() { play(Climb.resume(@saved_climb else return)) }
+
+fn play(take next: Climb) {
+  @climb = next
+  @scene = Scene(@climb)
+  @suggested_seed = @climb.mountain.seed
+  @is_on_title = false
+  input.release_all()
+  router.replace("?mountain={@climb.mountain.seed}")
+}
+
+pub fn show_title() { @is_on_title = true }
+
 pub fn advance(seconds: F64) {
   @unspent_seconds += seconds
   while @unspent_seconds >= tick_seconds / 2.0 {
     @unspent_seconds -= tick_seconds
-    _ = @climb.tick(input.controls)
+    if @is_running { tick() }
   }
 
   @scene.advance(@climb, seconds)
 }
+
+fn tick() {
+  last_camp = @climb.latest.camp
+  event = @climb.tick(input.controls) else return
+  is_at_camp = @climb.mountain.camp_at(@climb.craft.position.x) is not none
+  if event == :crashed or (is_at_camp and event is not :bumped(_)) { save() }
+  if @climb.latest.camp != last_camp and not @climb.is_finished() {
+    toasts.show("Checkpoint saved at {@climb.latest.camp.label}", kind: :success, duration: 3s)
+  }
+}
+
+fn save() { @saved.set(Saved { logbook: @climb.logbook() }) }
 
 pub fn draw(pen: Pen, width: F64, height: F64) {
   @scene.resize(width, height)

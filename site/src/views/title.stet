@@ -1,0 +1,66 @@
+// The first screen, which starts a climb or carries one on.
+import icons { Icon }
+import widgets/dialog
+import ../game
+import ../rules/mountain { Seed }
+
+pub view Title() {
+  var seed: Seed? = game.suggested_seed
+
+  fn start() {
+    chosen = @seed else return
+    if game.saved_climb is some(logbook) and logbook.latest.camp != :summit {
+      detail = "Your climb to {logbook.latest.camp.label} will be forgotten."
+      if not await dialog.confirm("Start a new climb?", detail: detail, accept: "Start over") {
+        return
+      }
+    }
+
+    game.start(chosen)
+  }
+
+  <section class="title-screen">
+    <p class="eyebrow">"Olympus Mons, Mars"</p>
+    <h1>"Thin Air " <br/> "Ascent"</h1>
+    <p class="pitch">
+      "The summit is 13.6 miles up, where there's too little air to fly. "
+      "Your helicopter has nine parts that it could do without. Which will you still have at the top?"
+    </p>
+    if game.saved_climb is some(logbook) {
+      <button class="primary large" autofocus on.click={game.resume()}>
+        if logbook.latest.camp == :summit {
+          "See your summit picture"
+        } else {
+          "Continue from {logbook.latest.camp.label}"
+        }
+      </button>
+    }
+    <form on.submit={await start()}>
+      <button
+        class="large"
+        class.primary={game.saved_climb is none}
+        autofocus={game.saved_climb is none}
+        disabled={@seed is none}
+      >
+        if game.saved_climb is none { "Start the climb" } else { "New climb" }
+      </button>
+      <label>"Mountain" <input inputmode="numeric" value={edit @seed}/></label>
+      <button
+        type="button"
+        class="icon ghost"
+        aria-label="Pick another mountain"
+        data-tip="Pick another mountain"
+        on.click={@seed = game.random_seed()}
+      >
+        <Icon name={icons.dices}/>
+      </button>
+    </form>
+    <small>
+      if @seed is none {
+        "Choose a mountain from 1 to 99999."
+      } else {
+        "The same number always gives the same slopes."
+      }
+    </small>
+  </section>
+}
