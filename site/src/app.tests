@@ -5,7 +5,7 @@ with test_tabs
 
 test "holding the up arrow lifts the craft away from the ground" {
   tab = new_climb()
-  wait(200ms)
+  wait(2s)
   ground = tab.color_at(css(".stage"), 100.0, 560.0)
   tab.key_down("up")
   wait(2500ms)

@@ -68,7 +68,7 @@ pub fn advance(seconds: F64) {
     if @is_running { tick() }
   }
 
-  @scene.advance(@climb, seconds)
+  @scene.advance(@climb, seconds, @is_on_title)
 }
 
 fn tick() {

@@ -105,7 +105,7 @@ fn rotors(pen: Pen, spin: F64, angle: F64) {
 
     half = 2.1 * max(turned.cos().abs(), 0.15)
     for side in [-1.0, 1.0] {
-      oval(pen, carbon, side * half / 2.0, y, half / 2.0, 0.085)
+      oval(pen, "#625a72", side * half / 2.0, y, half / 2.0, 0.085)
       oval(pen, metal, side * half * 0.86, y + 0.01, half * 0.14, 0.055)
     }
 

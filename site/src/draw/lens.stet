@@ -37,8 +37,19 @@ pub fn Lens.aimed_at(self, climb: Climb) -> Lens {
   Lens { ..self, focus, zoom: mix(1.0, 0.66, progress(drop, 7.0, 30.0)) }
 }
 
-pub fn Lens.follow(edit self, climb: Climb, seconds: F64) {
-  goal = @aimed_at(climb)
+// The title screen shows the craft close up, clear of the words.
+pub fn Lens.close_up(self, climb: Climb) -> Lens {
+  near = Lens { ..self, zoom: 3.0 }
+  pixels = if @width > @height {
+    Vector { x: -0.2 * @width, y: 0.08 * @height }
+  } else {
+    Vector { y: -0.27 * @height }
+  }
+
+  Lens { ..near, focus: climb.craft.position + pixels / near.scale() }
+}
+
+pub fn Lens.glide_to(edit self, goal: Lens, seconds: F64) {
   @focus += (goal.focus - @focus) * (1.0 - (-3.5 * seconds).exp())
-  @zoom = mix(@zoom, goal.zoom, 1.0 - (-1.5 * seconds).exp())
+  @zoom = mix(@zoom, goal.zoom, 1.0 - (-2.0 * seconds).exp())
 }

@@ -12,7 +12,7 @@ import ./paint { Pen }
 pub type Scene { lens: Lens, seconds: F64 = 0.0, blade_angle: F64 = 0.0 }
 
 pub fn Scene.new(climb: Climb) -> Scene {
-  Scene { lens: Lens { focus: climb.craft.position }.aimed_at(climb) }
+  Scene { lens: Lens { focus: climb.craft.position }.close_up(climb) }
 }
 
 pub fn Scene.resize(edit self, width: F64, height: F64) {
@@ -20,9 +20,9 @@ pub fn Scene.resize(edit self, width: F64, height: F64) {
   @lens.height = height
 }
 
-pub fn Scene.advance(edit self, climb: Climb, seconds: F64) {
+pub fn Scene.advance(edit self, climb: Climb, seconds: F64, is_close_up: Bool) {
   @seconds += seconds
-  @lens.follow(climb, seconds)
+  @lens.glide_to(if is_close_up { @lens.close_up(climb) } else { @lens.aimed_at(climb) }, seconds)
   @blade_angle += 38.0 * climb.craft.spin * seconds
 }
 

@@ -13,7 +13,7 @@ const haze_colors = [0xf8dcae, 0xf5c99b, 0xe8ab85, 0xbf7c72, 0x664668, 0x1d1c3c]
 
 pub fn draw(pen: Pen, lens: Lens, seconds: F64) {
   altitude = lens.altitude()
-  horizon = lens.height * mix(0.56, 0.6, altitude)
+  horizon = lens.height * mix(0.56, 0.49, altitude)
   air = pen.create_linear_gradient(0, 0, 0, horizon)
   air.add_color_stop(0, ramp(zenith_colors, altitude).css())
   air.add_color_stop(1, ramp(haze_colors, altitude).css())
@@ -102,7 +102,7 @@ fn flank(pen: Pen, lens: Lens, layer: Int) {
   nearness = F64(layer + 1) / 4.0
   unit = lens.height / 38.0
   slope = mix(0.42 - 0.3 * nearness, 0.1, altitude * altitude)
-  middle = lens.height * (0.36 + 0.26 * nearness + 0.42 * altitude.powi(3) + 0.1 * altitude)
+  middle = lens.height * (0.36 + 0.26 * nearness + 0.36 * altitude.powi(4) + 0.04 * altitude)
   shift = lens.focus.x * nearness * 0.55 * unit
   var ridge = List<(F64, F64)>()
   for column in 0..=(lens.width / 16.0).to_int_clamped(0, 999) + 1 {
