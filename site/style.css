@@ -45,3 +45,114 @@ button.large { min-height: 3rem; padding-inline: 1.4rem; font-size: 1.05rem; fon
   input { width: 5.2rem }
   small { color: var(--faded) }
 }
+
+/* What lies over the picture during a climb */
+
+.hud {
+  position: absolute;
+  inset: 0;
+  display: grid;
+  grid-template:
+    "instruments notices toolbar" auto
+    ". . ." 1fr
+    "tray tray tray" auto
+    / 16.5rem minmax(0, 1fr) auto;
+  align-items: start;
+  gap: 0.75rem;
+  padding: 1rem;
+  pointer-events: none;
+  user-select: none;
+  -webkit-user-select: none;
+
+  button { pointer-events: auto }
+  p { margin: 0 }
+}
+
+.glass { border: 1px solid rgb(255 244 230 / 0.14); border-radius: var(--radius); background: var(--glass) }
+
+.instruments {
+  grid-area: instruments;
+  display: grid;
+  gap: 0.7rem;
+  padding: 0.8rem 0.95rem 0.95rem;
+  font-variant-numeric: tabular-nums;
+
+  .headline { display: flex; justify-content: space-between }
+  .headline p { display: grid }
+  .air { text-align: end }
+  strong { font-size: 1.65rem; line-height: 1.15 }
+  .is-gone strong { color: var(--faded); font-weight: 400; opacity: 0.7 }
+}
+
+.meter {
+  display: grid;
+  gap: 0.3rem;
+  color: var(--faded);
+  font-size: 0.85rem;
+
+  p { display: flex; justify-content: space-between; gap: 0.5rem; white-space: nowrap }
+  b { color: var(--cream) }
+  small { font-size: 0.76rem; color: var(--mint) }
+  .bar { position: relative; height: 0.5rem; border-radius: 1rem; background: rgb(255 244 230 / 0.14) }
+  .level { height: 100%; border-radius: inherit; background: var(--mint) }
+  .mark { position: absolute; inset-block: -0.2rem; width: 3px; border-radius: 2px; background: var(--cream); box-shadow: 0 0 0 1px #1c0e1a; transition: left 0.4s }
+  .lost { position: absolute; inset: 0 0 0 auto; border-radius: 0 1rem 1rem 0; background: repeating-linear-gradient(120deg, #1c0e1a 0 3px, transparent 3px 6px) }
+  .light { display: flex; align-items: center; gap: 0.25rem }
+  .is-sunny { color: var(--amber) }
+  &.charge .level { background: var(--amber) }
+  &.is-low .level { background: var(--coral) }
+  &.is-low small { color: var(--coral) }
+}
+
+.tray {
+  grid-area: tray;
+  justify-self: center;
+  width: min(100%, 56rem);
+  transition: opacity 0.3s;
+
+  h2 { margin-bottom: 0.45rem; color: var(--cream); text-align: center; text-shadow: 0 1px 4px #1c0e1a }
+  .parts { display: grid; grid-template-columns: repeat(9, minmax(0, 1fr)); gap: 0.35rem }
+  &.is-locked { opacity: 0.45 }
+}
+
+button.part {
+  position: relative;
+  display: grid;
+  justify-items: center;
+  gap: 0;
+  min-width: 0;
+  padding: 0.4rem 0.1rem;
+  color: var(--cream);
+  font-size: 0.78rem;
+  line-height: 1.3;
+  opacity: 1;
+  transition: translate 0.15s, border-color 0.15s;
+
+  .emblem { width: 2.5rem; height: 2.5rem }
+  small { color: var(--faded) }
+  kbd { position: absolute; top: 0.25rem; left: 0.4rem; padding: 0; border: 0; background: none; box-shadow: none; color: var(--faded); font-size: 0.68rem }
+  &:enabled:hover { translate: 0 -3px; border-color: var(--amber) }
+  &.is-gone { border-style: dashed; background: rgb(28 14 26 / 0.35); color: var(--faded) }
+  &.is-gone .emblem { opacity: 0.25; filter: grayscale(1) }
+  &.is-gone kbd { display: none }
+}
+
+/* Dialogs */
+
+dialog { background: #26151f; color: var(--cream) }
+
+dialog.discard {
+  width: 24rem;
+  text-align: center;
+
+  .emblem { width: 5rem; height: 5rem; margin-inline: auto }
+  h2 { margin-block: 0.5rem }
+  p { color: var(--faded) }
+  dl { display: grid; grid-template-columns: 1fr; gap: 0.4rem; margin-block: 1rem }
+  dl div { display: flex; justify-content: space-between; gap: 1rem }
+  dd { margin: 0 }
+  strong { color: var(--mint) }
+  footer { display: grid; grid-template-columns: 1fr 1fr; gap: 0.5rem }
+}
+
+.toasts { --toasts-inset: 4.5rem 1rem auto auto }

@@ -4,13 +4,20 @@ import widgets/toasts
 import widgets/tooltips
 import ./game
 import ./input
+import ./views/instruments { Instruments }
+import ./views/tray { DiscardDialog, Tray }
 import ./views/stage { Stage }
 import ./views/title { Title }
 
 view Page() {
   <main class="dark" on.keydown={press(event)} on.keyup={input.release(event.code)}>
     <Stage/>
-    if game.is_on_title { <Title/> }
+    if game.is_on_title {
+      <Title/>
+    } else {
+      <div class="hud"><Instruments/><Tray/></div>
+    }
+    if game.panel is some(:discard(part)) { <DiscardDialog part={part}/> }
     <dialog.ConfirmDialog/>
     <toasts.ToastList/>
     <tooltips.Tooltips/>

@@ -9,6 +9,7 @@ import ./input
 import ./rules/climb { Climb, Logbook }
 import ./rules/craft { Event }
 import ./rules/mountain { Seed }
+import ./rules/part { Part }
 import ./rules/physics { tick_seconds }
 
 data Saved is Json { logbook: Logbook? = none }
@@ -33,12 +34,17 @@ pub var climb = if @saved_climb is some(logbook) {
 }
 
 pub var is_on_title = true
+
+// The game is paused while a panel is open.
+pub type Panel = discard(Part)
+pub var panel: Panel? = none
+
 var scene = Scene(@climb)
 
 // Time that has passed, but is less than a whole tick.
 var unspent_seconds = 0.0
 
-pub live is_running = not @is_on_title and not @climb.is_finished()
+pub live is_running = not @is_on_title and @panel is none and not @climb.is_finished()
 
 fn linked_seed() -> Seed? { Seed.of(try (try router.query("mountain")).to_int()) }
 pub fn random_seed() -> Seed { 1 + Random.below(99_999) }
@@ -60,6 +66,23 @@ fn play(take next: Climb) {
 }
 
 pub fn show_title() { @is_on_title = true }
+
+// A dialog takes the keys, so the game would never hear a held one being let go.
+pub fn open_panel(next: Panel) {
+  input.release_all()
+  @panel = next
+}
+
+pub fn close_panel() { @panel = none }
+
+pub fn consider(part: Part) {
+  if @climb.is_at_stop() and @climb.craft.kit.has(part) { open_panel(:discard(part)) }
+}
+
+pub fn discard(part: Part) {
+  close_panel()
+  _ = @climb.discard(part)
+}
 
 pub fn advance(seconds: F64) {
   @unspent_seconds += seconds

@@ -52,3 +52,13 @@ pub fn hold(tab: BrowserTab, key: Str, time: Duration) {
   wait(time)
   tab.key_up(key)
 }
+
+// The instruments' figures: height, air, lift, mass and charge.
+pub fn readouts(tab: BrowserTab) -> List<Text> {
+  tab.texts(css(".instruments strong, .instruments b"))
+}
+
+pub fn leave(tab: BrowserTab, part: Str) {
+  tab.click(part)
+  tab.click("Leave it behind")
+}

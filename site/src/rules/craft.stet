@@ -44,7 +44,10 @@ pub fn Craft.parked(take kit: Kit, mountain: Mountain, x: F64) -> Craft {
   Craft { kit, position: mountain.surface(x) + Vector { y: radius } }
 }
 
-pub fn Craft.can_fly(self) -> Bool { physics.can_fly(@kit.grams, @position.y) }
+// The air is taken at the craft's feet, so that it agrees with the height gauge.
+pub fn Craft.height(self) -> F64 { @position.y - radius }
+
+pub fn Craft.can_fly(self) -> Bool { physics.can_fly(@kit.grams, @height()) }
 pub fn Craft.is_in_sun(self, mountain: Mountain) -> Bool { mountain.is_sunny(@position) }
 
 // Moves the craft on by one tick. `wind` is the speed of the air toward the summit.
@@ -77,7 +80,7 @@ fn Craft.take_off(edit self, mountain: Mountain, spins: Bool) -> Event? {
 
   @turn_rotors(true)
   if @thrust().y <= 0.0 { return none }
-  @leave_ground(physics.takeoff_speed(@kit.grams, @position.y))
+  @leave_ground(physics.takeoff_speed(@kit.grams, @height()))
   :took_off
 }
 
@@ -141,7 +144,7 @@ fn Craft.sag(self) -> F64 {
 fn Craft.fly(edit self, mountain: Mountain, controls: Controls, wind: F64) -> Event? {
   @turn_rotors(controls.spins or @is_braking(mountain))
   @steer(controls.steering, wind)
-  drag = physics.drag(@kit.grams, @position.y, @velocity - Vector { x: wind })
+  drag = physics.drag(@kit.grams, @height(), @velocity - Vector { x: wind })
   @velocity += (@thrust() + drag) * tick_seconds
   @position += @velocity * tick_seconds
   @awaits_release = controls.spins
@@ -155,7 +158,7 @@ fn Craft.fly(edit self, mountain: Mountain, controls: Controls, wind: F64) -> Ev
   @meet_ground(mountain)
 }
 
-fn Craft.thrust(self) -> Vector { physics.thrust(@kit.grams, @position.y, @tilt, @spin) }
+fn Craft.thrust(self) -> Vector { physics.thrust(@kit.grams, @height(), @tilt, @spin) }
 
 fn Craft.turn_rotors(edit self, is_wanted: Bool) {
   is_powered = is_wanted and @kit.spend(physics.spin_cost)
@@ -168,8 +171,8 @@ pub fn Craft.is_braking(self, mountain: Mountain) -> Bool {
   claim if result { @kit.has(:gauge) }
 
   if not @kit.has(:gauge) or @velocity.y >= 0.0 { return false }
-  drop = @position.y - radius - mountain.ground_at(@position.x) + @velocity.y * spin_up_seconds
-  braking = physics.thrust(@kit.grams, @position.y, @tilt, 1.0).y
+  drop = @height() - mountain.ground_at(@position.x) + @velocity.y * spin_up_seconds
+  braking = physics.thrust(@kit.grams, @height(), @tilt, 1.0).y
   gentle = 0.55 * @kit.safe_landing_speed()
   @velocity.y * @velocity.y > gentle * gentle + 2.0 * max(braking, 0.0) * max(drop, 0.0)
 }

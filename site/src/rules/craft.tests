@@ -40,7 +40,7 @@ fn measured_lift(take craft: Craft) -> F64 {
 
 test "lift comes from the air where the craft is now, and not from the ground below it" {
   for miles in 1..=13 {
-    craft = aloft(:base, 30.0 * F64(miles) - radius, Vector {})
+    craft = aloft(:base, 30.0 * F64(miles), Vector {})
     expect (measured_lift(craft) / (3600.0 * (-F64(miles) / 6.9).exp())).is_near(1.0, 0.01)
   }
 }

@@ -1,7 +1,7 @@
 // Looks ahead for the player: how high the craft can get, and where it will come down.
 import ./camp { Camp }
 import ./climb { Climb }
-import ./craft { Controls, Stance, radius, winding_seconds }
+import ./craft { Controls, Stance, winding_seconds }
 import ./kit { Kit, launch_grams }
 import ./mountain { units_per_mile }
 import ./physics { tick_seconds, ticks_per_second }
@@ -15,9 +15,8 @@ const clearance = 2.6
 pub fn reach(kit: Kit, ground: F64) -> F64 { reach_of(kit.grams, kit.capacity(), ground) }
 
 fn reach_of(grams: Int, capacity: Int, ground: F64) -> F64 {
-  start = ground + radius
-  var y = start, speed = physics.takeoff_speed(grams, start), charge = capacity
-  if not physics.can_fly(grams, start) {
+  var y = ground, speed = physics.takeoff_speed(grams, ground), charge = capacity
+  if not physics.can_fly(grams, ground) {
     charge -= physics.winding_cost * (winding_seconds / tick_seconds).to_int_clamped(0, 999)
   }
 
@@ -28,7 +27,7 @@ fn reach_of(grams: Int, capacity: Int, ground: F64) -> F64 {
     y += speed * tick_seconds
   }
 
-  y - start
+  y - ground
 }
 
 // The most that the craft can weigh, to ten grams, and still get up the last cliff before a camp.

@@ -14,7 +14,7 @@ test "the reach is how high the craft really gets" {
     var craft = Craft.parked(kit, mountain, flag.x), highest = 0.0
     for _ in 0..1200 {
       _ = craft.tick(mountain, spinning, 0.0)
-      highest = max(highest, craft.position.y - radius - flag.y)
+      highest = max(highest, craft.height() - flag.y)
     }
 
     expect reach(kit, flag.y).is_near(highest, 0.05)
@@ -23,7 +23,7 @@ test "the reach is how high the craft really gets" {
 
 test "the first stages need no sacrifice, and each later one needs a lighter craft" {
   limits = Camp.all.map(camp => weight_limit(camp, 100_000))
-  expect limits == [1800, 1800, 1800, 1800, 1720, 1460, 1330, 1240, 1160, 1100, 1060]
+  expect limits == [1800, 1800, 1800, 1800, 1730, 1470, 1330, 1250, 1160, 1100, 1060]
 }
 
 test "any craft that's lighter than a stage's limit clears its last cliff too" {

@@ -1,0 +1,55 @@
+import test_tabs { css, wait }
+import ../helpers { checkpoint, hold, leave, new_climb, readouts, resume_at }
+
+with test_tabs
+
+test "the dialog says what leaving a part would do, and keeping it changes nothing" {
+  tab = new_climb()
+  tab.click("Spare battery")
+  expect tab.is_visible("You'll only be able to charge to 60%.")
+
+  // The rotors lift 3,600 g at base camp, so these need air of 50% and of 44.2%.
+  expect tab.texts(css("dd")) == ["1,800 g → 1,590 g", "4.8 mi → 5.7 mi"]
+  tab.click("Keep it")
+  expect readouts(tab)[3..] == ["1,800 g", "100%"]
+}
+
+test "a part that's left takes its mass and its help with it at once" {
+  tab = resume_at(checkpoint(:lava))
+  expect readouts(tab) == ["5.50 mi", "45%", "1,625 g", "1,800 g", "100%"]
+  leave(tab, "Height gauge")
+  leave(tab, "Spare battery")
+  expect readouts(tab) == ["No gauge", "45%", "1,625 g", "1,510 g", "60%"]
+  expect tab.texts(css(".part.is-gone span")) == ["Spare battery", "Height gauge"]
+  expect tab.is_disabled("Height gauge") and tab.is_enabled("Radio")
+}
+
+test "a lighter craft can fly again where a heavier one had to hop" {
+  tab = resume_at(checkpoint(:lava, [:battery, :solar_wing]))
+  expect tab.is_visible("Too little lift to take off, so it hops")
+  leave(tab, "Radio")
+  expect tab.is_visible("Enough lift to fly")
+}
+
+test "parts can't be left in the air, and can again after landing" {
+  tab = new_climb()
+  hold(tab, "up", 800ms)
+  expect tab.is_disabled("Radio") and tab.is_visible("Land to leave a part")
+  wait(4s)
+  expect tab.is_enabled("Radio")
+}
+
+test "the craft charges while it rests in the sun, but not in the shade or while a dialog is open" {
+  sunny = resume_at(checkpoint(:foothills, [:solar_wing], spent: 60_000))
+  sunny.click("Radio")
+  wait(2s)
+  expect readouts(sunny)[4] == "40%"
+  sunny.press("escape")
+  wait(2s)
+  expect readouts(sunny)[4] == "61%" and sunny.is_visible("In sun")
+  sunny.close()
+
+  shaded = resume_at(checkpoint(:brink, spent: 60_000, offset: -23.0))
+  wait(2s)
+  expect readouts(shaded)[4] == "40%" and shaded.is_visible("In shade")
+}
