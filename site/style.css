@@ -55,6 +55,7 @@ button.large { min-height: 3rem; padding-inline: 1.4rem; font-size: 1.05rem; fon
   grid-template:
     "instruments notices toolbar" auto
     ". . ." 1fr
+    "tip tip tip" auto
     "tray tray tray" auto
     / 16.5rem minmax(0, 1fr) auto;
   align-items: start;
@@ -137,6 +138,42 @@ button.part {
   &.is-gone kbd { display: none }
 }
 
+.toolbar { grid-area: toolbar; display: flex; gap: 0; padding: 0.2rem; button { color: var(--cream) } }
+
+.radio {
+  grid-area: notices;
+  justify-self: start;
+  display: grid;
+  gap: 0.2rem;
+  max-width: 23rem;
+  padding: 0.7rem 0.95rem;
+  font-size: 0.9rem;
+
+  .eyebrow { display: flex; align-items: center; gap: 0.4rem }
+  .is-silent { color: var(--faded) }
+  .limit { color: var(--faded) }
+  b { color: var(--cream) }
+}
+
+.tip-place { grid-area: tip; justify-self: center }
+
+.tip {
+  display: flex;
+  flex-wrap: wrap;
+  align-items: center;
+  justify-content: center;
+  gap: 0.6rem 1rem;
+  padding: 0.6rem 1rem;
+  font-size: 1rem;
+  text-align: center;
+  animation: appear 0.5s;
+
+  &.is-urgent { border-color: var(--coral) }
+}
+
+/* The first part is blank, so that a tip doesn't flash up when the craft only touches down. */
+@keyframes appear { 0%, 40% { opacity: 0 } }
+
 /* Dialogs */
 
 dialog { background: #26151f; color: var(--cream) }
@@ -154,5 +191,8 @@ dialog.discard {
   strong { color: var(--mint) }
   footer { display: grid; grid-template-columns: 1fr 1fr; gap: 0.5rem }
 }
+
+dialog.camps { width: 26rem; p { color: var(--faded) } }
+dialog.help { width: 33rem; ul { display: grid; gap: 0.5rem; padding: 0; list-style: none } li { margin: 0 } b { color: var(--amber) } }
 
 .toasts { --toasts-inset: 4.5rem 1rem auto auto }

@@ -2,6 +2,10 @@
 import widgets/dialog
 import widgets/toasts
 import widgets/tooltips
+import ./commands
+import ./views/camps { CampsDialog }
+import ./views/notices { Radio, Tip }
+import ./views/toolbar { HelpDialog, Toolbar }
 import ./game
 import ./input
 import ./views/instruments { Instruments }
@@ -15,9 +19,14 @@ view Page() {
     if game.is_on_title {
       <Title/>
     } else {
-      <div class="hud"><Instruments/><Tray/></div>
+      <div class="hud"><Instruments/><Radio/><Toolbar/><Tip/><Tray/></div>
     }
-    if game.panel is some(:discard(part)) { <DiscardDialog part={part}/> }
+    match game.panel {
+      some(:discard(part)) => <DiscardDialog part={part}/>
+      some(:camps) => <CampsDialog/>
+      some(:help) => <HelpDialog/>
+      none => {}
+    }
     <dialog.ConfirmDialog/>
     <toasts.ToastList/>
     <tooltips.Tooltips/>
@@ -26,7 +35,9 @@ view Page() {
 
 fn press(key: KeyEvent) {
   if key.ctrl or key.meta or key.alt or not game.is_running { return }
-  control = input.control_for(key.code) else return
+  control = input.control_for(key.code) else return commands.press(key)
   key.prevent_default()
-  input.hold(key.code, control)
+
+  // A key that's still down from before a crash or a dialog shouldn't launch the craft.
+  if not key.repeat { input.hold(key.code, control) }
 }

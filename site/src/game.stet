@@ -9,6 +9,7 @@ import ./input
 import ./rules/climb { Climb, Logbook }
 import ./rules/craft { Event }
 import ./rules/mountain { Seed }
+import ./rules/outlook
 import ./rules/part { Part }
 import ./rules/physics { tick_seconds }
 
@@ -36,7 +37,7 @@ pub var climb = if @saved_climb is some(logbook) {
 pub var is_on_title = true
 
 // The game is paused while a panel is open.
-pub type Panel = discard(Part)
+pub type Panel = discard(Part) | camps | help
 pub var panel: Panel? = none
 
 var scene = Scene(@climb)
@@ -45,6 +46,11 @@ var scene = Scene(@climb)
 var unspent_seconds = 0.0
 
 pub live is_running = not @is_on_title and @panel is none and not @climb.is_finished()
+
+// The limit takes a search to find, so it follows only these two values and not the whole climb.
+live goal = @climb.goal()
+live capacity = @climb.craft.kit.capacity()
+pub live weight_limit = outlook.weight_limit(@goal, @capacity)
 
 fn linked_seed() -> Seed? { Seed.of(try (try router.query("mountain")).to_int()) }
 pub fn random_seed() -> Seed { 1 + Random.below(99_999) }
@@ -65,7 +71,19 @@ fn play(take next: Climb) {
   router.replace("?mountain={@climb.mountain.seed}")
 }
 
-pub fn show_title() { @is_on_title = true }
+pub fn show_title() {
+  close_panel()
+  @is_on_title = true
+}
+
+pub fn restore() { go_back_to(@climb.earlier.size) }
+
+pub fn go_back_to(index: Size) {
+  close_panel()
+  input.release_all()
+  @climb.go_back_to(index)
+  save()
+}
 
 // A dialog takes the keys, so the game would never hear a held one being let go.
 pub fn open_panel(next: Panel) {

@@ -1,0 +1,32 @@
+// The things that a single key press does, as opposed to the controls that are held.
+import widgets/shortcuts { Command }
+import ./game
+import ./rules/part { Part, removable_parts }
+
+pub type Action = restore | camps | help | leave(Part)
+
+pub const general: List<Command<Action>> = [
+  Command { id: :restore, label: "Back to the last checkpoint", keys: "r" },
+  Command { id: :camps, label: "Choose an earlier camp", keys: "c" },
+  Command { id: :help, label: "Pause, and show this help", keys: "p" },
+]
+
+var listener = shortcuts.Listener()
+
+fn all() -> List<Command<Action>> {
+  var commands = general
+  for index, part in removable_parts {
+    commands.push(Command { id: :leave(part), label: part.label, keys: "{index + 1}" })
+  }
+
+  commands
+}
+
+pub fn press(key: KeyEvent) {
+  match (@listener.press(key, all()) else return) {
+    :restore => game.restore()
+    :camps => game.open_panel(:camps)
+    :help => game.open_panel(:help)
+    :leave(part) => game.consider(part)
+  }
+}

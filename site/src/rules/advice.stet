@@ -1,0 +1,35 @@
+// Picks the one thing that the player most needs to be told.
+import ./climb { Climb }
+import ./craft { Crash }
+
+pub type Advice =
+  | wrecked(Crash)
+  | stranded
+  | too_heavy
+  | in_shade
+  | charging
+  | how_to_fly
+  | how_to_hop
+
+// It takes about this much charge to get out of a shadow.
+const least_useful_charge = 3000
+const low_charge = 30_000
+
+// `weight_limit` is that of the stage that the craft is on.
+pub fn advice(climb: Climb, weight_limit: Int) -> Advice? {
+  craft = climb.craft
+  if craft.stance is :wrecked(crash) { return :wrecked(crash) }
+  if not climb.is_at_stop() { return none }
+  if not craft.is_in_sun(climb.mountain) and craft.kit.charge < least_useful_charge {
+    return :stranded
+  }
+
+  if craft.kit.grams > weight_limit { return :too_heavy }
+  if not craft.is_in_sun(climb.mountain) { return :in_shade }
+  if craft.kit.charge < low_charge { return :charging }
+  if not craft.can_fly() and is_new_to_hopping(climb) { return :how_to_hop }
+  if climb.latest.camp == :base { :how_to_fly } else { none }
+}
+
+// The lesson stays up for the first two hops or so.
+fn is_new_to_hopping(climb: Climb) -> Bool { climb.route.count(point => point.is_hop) < 50 }

@@ -1,0 +1,62 @@
+import test_tabs { css, wait }
+import ../helpers { checkpoint, hold, leave, logbook_at, new_climb, open_with, readouts, resume_at }
+
+with test_tabs
+
+test "the checkpoint gives back a part and the charge that went with it" {
+  tab = resume_at(checkpoint(:brink, [:radio], spent: 25_000, offset: -23.0))
+  leave(tab, "Spare battery")
+  expect readouts(tab)[3..] == ["1,540 g", "60%"]
+  tab.press("r")
+  expect readouts(tab)[3..] == ["1,750 g", "75%"]
+  expect tab.texts(css(".part.is-gone span")) == ["Radio"]
+}
+
+test "what's left at a camp is saved by the takeoff, even across a reload" {
+  tab = resume_at(checkpoint(:foothills))
+  tab.press("3")
+  tab.press("enter")
+  hold(tab, "space", 600ms)
+  tab.reload()
+  tab.click("Continue from Lycus Foothills")
+  expect tab.texts(css(".part.is-gone span")) == ["Roll cage"]
+}
+
+test "landing on the next camp saves a checkpoint" {
+  var logbook = logbook_at(checkpoint(:scarp, offset: 8.0))
+  logbook.latest.camp = :foothills
+  tab = open_with(logbook)
+  tab.click("Continue from Lycus Foothills")
+  tab.key_down("left")
+  hold(tab, "up", 1s)
+  tab.key_up("left")
+  wait(2500ms)
+  expect tab.is_visible("Checkpoint saved at Under the Scarp")
+  tab.reload()
+  expect tab.is_visible("Continue from Under the Scarp")
+}
+
+test "the camps are listed with what they saved, and going back forgets the higher ones" {
+  tab = resume_at(checkpoint(:lava, [:cage, :camera], spent: 45_500))
+  tab.press("c")
+  expect tab.texts(css(".camps li div"))
+    == ["Base Camp 0.0 mi · 1,800 g · 100% charge", "Lava Falls 5.5 mi · 1,590 g · 54% charge"]
+  tab.click("Go back to Base Camp")
+  expect readouts(tab) == ["0.00 mi", "100%", "3,600 g", "1,800 g", "100%"]
+  tab.click("Camps")
+  expect tab.texts(css(".camps li strong")) == ["Base Camp"]
+}
+
+test "a pause holds the craft in the air, and lets go of the keys" {
+  tab = new_climb()
+  tab.key_down("up")
+  wait(1500ms)
+  tab.press("p")
+  paused = readouts(tab)
+  wait(1s)
+  expect readouts(tab) == paused and paused[0] != "0.00 mi"
+  tab.key_up("up")
+  tab.click("Carry on")
+  wait(8s)
+  expect readouts(tab)[0] == "0.00 mi"
+}

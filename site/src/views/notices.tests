@@ -1,0 +1,40 @@
+import test_tabs { BrowserTab, css, wait }
+import ../helpers { checkpoint, hold, leave, new_climb, readouts, resume_at }
+
+with test_tabs
+
+fn tips(tab: BrowserTab) -> List<Text> { tab.texts(css(".tip p")) }
+
+test "a hard landing wrecks the craft, and Enter goes back to camp" {
+  tab = new_climb()
+  expect tips(tab) == ["Hold ↑ to spin up, and tilt with ← →. The next camp is uphill."]
+  leave(tab, "Height gauge")
+  hold(tab, "up", 3s)
+  wait(6s)
+  expect tips(tab) == ["Wrecked. That landing was too hard, so run the rotors to slow a fall."]
+  expect tab.is_disabled("Radio")
+  tab.press("enter")
+  expect tab.is_enabled("Radio") and readouts(tab)[3] == "1,720 g"
+}
+
+test "a craft that's too heavy is told so, and only the radio gives the figure" {
+  tab = resume_at(checkpoint(:brink))
+  expect tab.texts(css(".limit")) == ["Weigh 1,730 g or less for Lava Falls."]
+  leave(tab, "Radio")
+  expect tab.texts(css(".radio")) == ["No signal"]
+  expect tips(tab) == ["Probably too heavy to reach Lava Falls. Leave a part behind."]
+  leave(tab, "Camera")
+  expect tips(tab) == []
+}
+
+test "the first hops come with a lesson" {
+  tab = resume_at(checkpoint(:lava, [:battery, :solar_wing]))
+  expect tips(tab)
+    == ["Hold ↑ to wind the spring, and keep holding to stretch the hop. Lean with →."]
+}
+
+test "a flat battery in the shade is a dead end, with a way out" {
+  tab = resume_at(checkpoint(:brink, [:battery], spent: 59_000, offset: -23.0))
+  expect tips(tab) == ["Stranded. The charge has run out, and the sun doesn't reach here."]
+  expect tab.is_visible("Back to The Brink")
+}
