@@ -53,8 +53,8 @@ button.large { min-height: 3rem; padding-inline: 1.4rem; font-size: 1.05rem; fon
   inset: 0;
   display: grid;
   grid-template:
-    "instruments notices toolbar" auto
-    ". . ." 1fr
+    "instruments . toolbar" auto
+    "radio . ." minmax(0, 1fr)
     "tip tip tip" auto
     "tray tray tray" auto
     / 16.5rem minmax(0, 1fr) auto;
@@ -98,7 +98,7 @@ button.large { min-height: 3rem; padding-inline: 1.4rem; font-size: 1.05rem; fon
   .level { height: 100%; border-radius: inherit; background: var(--mint) }
   .mark { position: absolute; inset-block: -0.2rem; width: 3px; border-radius: 2px; background: var(--cream); box-shadow: 0 0 0 1px #1c0e1a; transition: left 0.4s }
   .lost { position: absolute; inset: 0 0 0 auto; border-radius: 0 1rem 1rem 0; background: repeating-linear-gradient(120deg, #1c0e1a 0 3px, transparent 3px 6px) }
-  .light { display: flex; align-items: center; gap: 0.25rem }
+  .sunlight { display: flex; align-items: center; gap: 0.25rem }
   .is-sunny { color: var(--amber) }
   &.charge .level { background: var(--amber) }
   &.is-low .level { background: var(--coral) }
@@ -141,11 +141,9 @@ button.part {
 .toolbar { grid-area: toolbar; display: flex; gap: 0; padding: 0.2rem; button { color: var(--cream) } }
 
 .radio {
-  grid-area: notices;
-  justify-self: start;
+  grid-area: radio;
   display: grid;
   gap: 0.2rem;
-  max-width: 23rem;
   padding: 0.7rem 0.95rem;
   font-size: 0.9rem;
 
@@ -168,6 +166,7 @@ button.part {
   text-align: center;
   animation: appear 0.5s;
 
+  kbd { padding: 0.05rem 0.4rem; border: 0; border-radius: 5px; background: var(--cream); color: #1c0e1a; font-size: 0.95em; font-weight: 700 }
   &.is-urgent { border-color: var(--coral) }
 }
 
@@ -178,15 +177,17 @@ button.part {
 
 dialog { background: #26151f; color: var(--cream) }
 
+button:not(.primary, .ghost, .plain) { background: #4a3040 }
+
 dialog.discard {
   width: 24rem;
   text-align: center;
 
-  .emblem { width: 5rem; height: 5rem; margin-inline: auto }
-  h2 { margin-block: 0.5rem }
+  .emblem { width: 5rem; height: 5rem; margin: 0 auto }
+  h2 { margin-block: 0 0.5rem; font-size: 1.3rem }
   p { color: var(--faded) }
   dl { display: grid; grid-template-columns: 1fr; gap: 0.4rem; margin-block: 1rem }
-  dl div { display: flex; justify-content: space-between; gap: 1rem }
+  dl div { display: flex; align-items: baseline; justify-content: space-between; gap: 1rem }
   dd { margin: 0 }
   strong { color: var(--mint) }
   footer { display: grid; grid-template-columns: 1fr 1fr; gap: 0.5rem }

@@ -115,6 +115,7 @@ pub fn advance(seconds: F64) {
 fn tick() {
   last_camp = @climb.latest.camp
   event = @climb.tick(input.controls) else return
+  @scene.show(event, @climb)
   is_at_camp = @climb.mountain.camp_at(@climb.craft.position.x) is not none
   if event == :crashed or (is_at_camp and event is not :bumped(_)) { save() }
   if @climb.latest.camp != last_camp and not @climb.is_finished() {
@@ -127,4 +128,5 @@ fn save() { @saved.set(Saved { logbook: @climb.logbook() }) }
 pub fn draw(pen: Pen, width: F64, height: F64) {
   @scene.resize(width, height)
   @scene.draw(pen, @climb)
+  if not @is_on_title { @scene.draw_guides(pen, @climb, input.controls) }
 }

@@ -30,7 +30,9 @@ const back_to_front: List<Part> = [
 ]
 
 // `blade_angle` is how far the rotors have turned, in radians.
-pub fn draw(pen: Pen, craft: Craft, blade_angle: F64) {
+pub fn draw(pen: Pen, craft: Craft, ground_slope: F64, blade_angle: F64) {
+  // On the ground, the legs flex so that the feet stay put while the body leans.
+  lean = if craft.stance == :resting { (craft.tilt + ground_slope).clamp(-0.35, 0.35) } else { 0.0 }
   pen.save()
 
   // A craft that has lost its legs sits on its spring, and winding the spring pulls it down.
@@ -41,8 +43,8 @@ pub fn draw(pen: Pen, craft: Craft, blade_angle: F64) {
     if not craft.kit.has(part) { continue }
     match part {
       :rotors => rotors(pen, craft.spin, blade_angle)
-      :rear_leg => leg(pen, -1.0, craft.crouch)
-      :front_leg => leg(pen, 1.0, craft.crouch)
+      :rear_leg => leg(pen, -1.0, sink - 1.4 * lean)
+      :front_leg => leg(pen, 1.0, sink + 1.4 * lean)
       :spring => spring(pen, craft.crouch)
       else => draw_part(pen, part)
     }
@@ -120,9 +122,9 @@ fn spring(pen: Pen, crouch: F64) {
   box(pen, carbon, -0.3, -0.53 - coil * 5.0, 0.6, 0.1)
 }
 
-fn leg(pen: Pen, side: F64, crouch: F64) {
-  knee = (side * (1.0 + 0.12 * crouch), -0.42 + 0.1 * crouch)
-  foot = (side * 1.4, -1.25 + 0.22 * crouch)
+fn leg(pen: Pen, side: F64, flex: F64) {
+  knee = (side * (1.0 + 0.3 * flex), -0.42 + 0.6 * flex)
+  foot = (side * (1.4 + 0.7 * flex), -1.25 + flex)
   line(pen, metal, 0.11, [(side * 0.5, -0.28), knee, foot])
   disc(pen, "#ff7a45", knee.0, knee.1, 0.11)
   oval(pen, "#ff7a45", foot.0, foot.1, 0.2, 0.08)

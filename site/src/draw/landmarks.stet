@@ -5,12 +5,13 @@ import ../rules/camp { Camp }
 import ../rules/climb { Climb }
 import ../rules/kit { Piece }
 import ../rules/mountain { camp_reach }
+import ../rules/part { Part }
 import ../rules/vector { Vector }
 import ./helicopter
 import ./lens { Lens }
-import ./paint { Pen, box, glow, hex, line, polygon, scatter }
+import ./paint { Pen, box, glow, hex, line, polygon }
 
-pub const flag_height = 5.2
+const flag_height = 5.2
 
 pub fn draw(pen: Pen, lens: Lens, climb: Climb, seconds: F64) {
   (first, last) = lens.columns()
@@ -26,10 +27,17 @@ pub fn draw(pen: Pen, lens: Lens, climb: Climb, seconds: F64) {
     spot = climb.mountain.surface(piece.x + offset(piece, pieces[..index]))
     pen.save()
     pen.translate(spot.x, spot.y + 0.25)
-    pen.rotate(scatter(Int(piece.part), 1) * 0.7 - 0.35)
+    pen.rotate(lying_angle(piece.part) + climb.mountain.slope_at(spot.x).atan())
     helicopter.draw_loose(pen, piece.part)
     pen.restore()
   }
+}
+
+table lying_angle(part: Part) -> F64 {
+  :rear_leg          => -0.8
+  :front_leg         => 0.8
+  :battery or :radio => 1.35
+  else               => 0.12
 }
 
 // Parts that were left at the same stop are laid out on both sides of it, clear of the craft.

@@ -4,8 +4,6 @@ import math { tau }
 
 pub type Pen = CanvasRenderingContext2D
 
-pub const font_family = "system-ui, sans-serif"
-
 pub data Color { red: F64, green: F64, blue: F64 }
 
 pub fn hex(code: Int) -> Color {
@@ -101,6 +99,8 @@ pub fn glow(pen: Pen, color: Color, opacity: F64, x: F64, y: F64, radius: F64) {
   pen.fill_rect(x - radius, y - radius, 2.0 * radius, 2.0 * radius)
 }
 
+pub fn font(size: Int) -> Text { "600 {size}px system-ui, sans-serif" }
+
 pub fn write(
   pen: Pen,
   text: Str,
@@ -110,7 +110,7 @@ pub fn write(
   color: Str = "#fff4e6",
   align: CanvasTextAlign = :center,
 ) {
-  pen.font = "600 {size}px {font_family}"
+  pen.font = font(size)
   pen.text_align = align
   pen.fill_style = color
   pen.fill_text(text, x, y)

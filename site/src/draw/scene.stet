@@ -1,18 +1,21 @@
 // Puts one frame together.
 import browser
 import ../rules/climb { Climb }
+import ../rules/craft { Controls, Event }
+import ./dust { Dust }
+import ./guides
 import ./helicopter
 import ./land
 import ./landmarks
-import ./sky
 import ./lens { Lens }
 import ./paint { Pen }
+import ./sky
 
 // All that moves on the screen but has no effect on the game.
-pub type Scene { lens: Lens, seconds: F64 = 0.0, blade_angle: F64 = 0.0 }
+pub type Scene { lens: Lens, dust: Dust, seconds: F64 = 0.0, blade_angle: F64 = 0.0 }
 
 pub fn Scene.new(climb: Climb) -> Scene {
-  Scene { lens: Lens { focus: climb.craft.position }.close_up(climb) }
+  Scene { lens: Lens { focus: climb.craft.position }.close_up(climb), dust: Dust() }
 }
 
 pub fn Scene.resize(edit self, width: F64, height: F64) {
@@ -20,23 +23,50 @@ pub fn Scene.resize(edit self, width: F64, height: F64) {
   @lens.height = height
 }
 
+// A long way is cut to, since gliding there would only be a blur.
 pub fn Scene.advance(edit self, climb: Climb, seconds: F64, is_close_up: Bool) {
+  goal = if is_close_up { @lens.close_up(climb) } else { @lens.aimed_at(climb) }
+  if (goal.focus - @lens.focus).length() > 120.0 { @lens = goal }
+  @lens.glide_to(goal, seconds)
   @seconds += seconds
-  @lens.glide_to(if is_close_up { @lens.close_up(climb) } else { @lens.aimed_at(climb) }, seconds)
   @blade_angle += 38.0 * climb.craft.spin * seconds
+  @dust.advance(climb, seconds)
+}
+
+pub fn Scene.show(edit self, event: Event, climb: Climb) {
+  contact = climb.mountain.nearest_ground(climb.craft.position)
+  match event {
+    :took_off | :landed => @dust.kick_up(contact, 5, 3.0)
+    :hopped => @dust.kick_up(contact, 14, 6.0)
+    :bumped(speed) => @dust.kick_up(contact, 8, speed)
+    :crashed => {
+      @dust.kick_up(contact, 36, 9.0)
+      @dust.shatter(climb)
+    }
+  }
 }
 
 // The pen is in CSS pixels.
 pub fn Scene.draw(self, pen: Pen, climb: Climb) {
+  dust_color = land.rim_color(@lens.altitude())
   sky.draw(pen, @lens, @seconds)
 
   pen.save()
   @enter_world(pen)
+  @dust.draw_wind(pen, dust_color)
   land.draw(pen, @lens, climb.mountain)
   landmarks.draw(pen, @lens, climb, @seconds)
-  helicopter.draw(pen, climb.craft, @blade_angle)
+  if climb.craft.stance is not :wrecked(_) {
+    helicopter.draw(pen, climb.craft, climb.mountain.slope_at(climb.craft.position.x), @blade_angle)
+  }
+
+  @dust.draw(pen, dust_color)
   land.draw_shade(pen, @lens, climb.mountain)
   pen.restore()
+}
+
+pub fn Scene.draw_guides(self, pen: Pen, climb: Climb, controls: Controls) {
+  guides.draw(pen, @lens, climb, controls)
 }
 
 // Changes the pen from pixels to world units.

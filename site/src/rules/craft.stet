@@ -126,7 +126,7 @@ fn Craft.lean(edit self, mountain: Mountain, controls: Controls) {
   if controls.steering != :straight {
     @tilt = approach(@tilt, controls.steering.sign() * most_resting_tilt, 0.7)
   } else if not controls.spins {
-    slope = (mountain.ground_at(@position.x + 1.0) - mountain.ground_at(@position.x - 1.0)) / 2.0
+    slope = mountain.slope_at(@position.x)
     @tilt = approach(@tilt, (@sag() - slope).clamp(-most_resting_tilt, most_resting_tilt), 1.2)
   } else if @kit.has(:stabilizer) {
     @tilt = approach(@tilt, 0.0, 0.5)

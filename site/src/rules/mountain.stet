@@ -42,6 +42,8 @@ fn height_in(heights: [F64], x: F64) -> F64 {
 pub fn Mountain.ground_at(self, x: F64) -> F64 { height_in(@ground, x) }
 pub fn Mountain.shade_at(self, x: F64) -> F64 { height_in(@shade, x) }
 pub fn Mountain.surface(self, x: F64) -> Vector { Vector { x, y: @ground_at(x) } }
+pub fn Mountain.slope_at(self, x: F64) -> F64 { (@ground_at(x + 1.0) - @ground_at(x - 1.0)) / 2.0 }
+
 pub fn Mountain.is_sunny(self, point: Vector) -> Bool { point.y >= @shade_at(point.x) }
 
 pub fn Mountain.flag(self, camp: Camp) -> Vector { @surface(@camps[Int(camp)]) }

@@ -63,10 +63,10 @@ pub fn forecast(climb: Climb, controls: Controls) -> Forecast? {
   spins = climb.is_at_stop() or (controls.spins and not craft.can_fly())
   wind = climb.wind()
   var path = List<Vector>()
-  for tick in 0..5 * ticks_per_second {
+  for tick in 0..9 * ticks_per_second {
     _ = craft.tick(climb.mountain, Controls { spins }, wind)
     if craft.stance != :flying { break }
-    if tick % 12 == 11 { path.push(craft.position) }
+    if tick % 16 == 15 { path.push(craft.position) }
   }
 
   path.push(craft.position)

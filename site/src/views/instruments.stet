@@ -60,7 +60,7 @@ view Charge(percent: Int, room: Int, is_sunny: Bool) {
   <div class="meter charge" class.is-low={percent < 20}>
     <p>
       <span>"Charge " <b>"{percent}%"</b></span>
-      <span class="light" class.is-sunny={is_sunny}>
+      <span class="sunlight" class.is-sunny={is_sunny}>
         if is_sunny {
           <Icon name={icons.sun}/> "In sun"
         } else {

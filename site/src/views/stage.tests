@@ -1,0 +1,63 @@
+// These read the picture itself. At rest in a 1280 by 800 window, a world unit is 800 / 38 pixels,
+// and the craft's middle is 128 pixels left of the center and 2.48 units below it.
+import test_tabs { BrowserTab, TestColor, css, wait }
+import ../helpers { checkpoint, leave, resume_at }
+import ../rules/kit { Kit }
+import ../rules/outlook
+
+with test_tabs
+
+const unit = 800.0 / 38.0
+
+fn color_near_craft(tab: BrowserTab, x: F64, y: F64) -> TestColor {
+  tab.color_at(css(".stage"), 512.0 + x * unit, 400.0 + (2.48 - y) * unit)
+}
+
+fn settle(tab: BrowserTab) {
+  tab.set_frame_rate(10)
+  wait(4s)
+}
+
+fn is_green(color: TestColor) -> Bool { color.g > color.r + 40 }
+
+test "a part is drawn on the craft until it's left, and then on the ground" {
+  tab = resume_at(checkpoint(:foothills))
+  settle(tab)
+  expect is_green(color_near_craft(tab, -0.97, 0.15))
+    and not is_green(color_near_craft(tab, -2.7, -0.95))
+  leave(tab, "Spare battery")
+  wait(200ms)
+  expect not is_green(color_near_craft(tab, -0.97, 0.15))
+    and is_green(color_near_craft(tab, -2.7, -0.95))
+}
+
+fn shows_forecast(tab: BrowserTab) -> Bool {
+  List
+    .filled_by(12, step => 3.0 + 0.1 * F64(step))
+    .any(y => is_green(color_near_craft(tab, 0.0, y)))
+}
+
+test "the dotted forecast goes with the camera" {
+  tab = resume_at(checkpoint(:pangboche))
+  settle(tab)
+  expect shows_forecast(tab)
+  leave(tab, "Camera")
+  wait(200ms)
+  expect not shows_forecast(tab)
+}
+
+// The line is dashed, so this looks along it for a dash.
+fn shows_line_at(tab: BrowserTab, height: F64) -> Bool {
+  [6.0, 6.2, 6.4, 6.6].any(x => color_near_craft(tab, x, height - 1.3).g > 90)
+}
+
+test "the dashed line is at the craft's reach, and rises when a part is left" {
+  tab = resume_at(checkpoint(:pangboche))
+  settle(tab)
+  heavy = outlook.reach(Kit(), 375.0)
+  light = outlook.reach(checkpoint(:pangboche, [:cage]).kit, 375.0)
+  expect shows_line_at(tab, heavy) and not shows_line_at(tab, light)
+  leave(tab, "Roll cage")
+  wait(200ms)
+  expect shows_line_at(tab, light) and not shows_line_at(tab, heavy)
+}
