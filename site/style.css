@@ -173,6 +173,33 @@ button.part {
 /* The first part is blank, so that a tip doesn't flash up when the craft only touches down. */
 @keyframes appear { 0%, 40% { opacity: 0 } }
 
+/* The summit. It waits a moment, so that the landing is seen before the picture covers it. */
+
+.summit {
+  position: absolute;
+  inset: 0;
+  display: grid;
+  align-content: safe center;
+  justify-items: center;
+  gap: 1rem;
+  overflow-y: auto;
+  padding: 1rem;
+  background: rgb(10 6 16 / 0.86);
+  animation: appear 2.6s;
+
+  h1 { margin: 0; font-size: 1.5rem; color: inherit }
+  canvas { width: min(100%, max(100dvh - 9.5rem, 16rem) * 1.6); height: auto; border-radius: var(--radius); box-shadow: 0 0 0 1px rgb(255 244 230 / 0.18) }
+  footer { display: flex; flex-wrap: wrap; justify-content: center; gap: 0.5rem }
+  p { margin: 0 0 0.4rem }
+  ul { margin: 0; padding-left: 1.2rem; color: var(--faded) }
+  li { margin: 0 }
+}
+
+/* Where the picture is large enough to read, its words are repeated only for screen readers. */
+@media (min-width: 700px) and (min-height: 560px) {
+  .story { position: absolute; width: 1px; height: 1px; overflow: hidden; clip-path: inset(50%) }
+}
+
 /* Dialogs */
 
 dialog { background: #26151f; color: var(--cream) }

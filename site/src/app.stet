@@ -10,6 +10,7 @@ import ./game
 import ./input
 import ./views/instruments { Instruments }
 import ./views/tray { DiscardDialog, Tray }
+import ./views/summit { Summit }
 import ./views/stage { Stage }
 import ./views/title { Title }
 
@@ -18,6 +19,8 @@ view Page() {
     <Stage/>
     if game.is_on_title {
       <Title/>
+    } else if game.climb.is_finished() {
+      <Summit/>
     } else {
       <div class="hud"><Instruments/><Radio/><Toolbar/><Tip/><Tray/></div>
     }

@@ -109,7 +109,7 @@ pub fn advance(seconds: F64) {
     if @is_running { tick() }
   }
 
-  @scene.advance(@climb, seconds, @is_on_title)
+  @scene.advance(@climb, seconds, @is_on_title or @climb.is_finished())
 }
 
 fn tick() {
