@@ -35,13 +35,14 @@ button.large { min-height: 3rem; padding-inline: 1.4rem; font-size: 1.05rem; fon
   gap: 1.1rem;
   overflow-y: auto;
   padding: 1.5rem clamp(1.25rem, 6vw, 6rem);
-  background: linear-gradient(90deg, rgb(28 12 24 / 0.88), rgb(28 12 24 / 0.7) 26rem, transparent 46rem);
+  background: linear-gradient(90deg, rgb(28 12 24 / 0.88), rgb(28 12 24 / 0.7) min(26rem, 40%), transparent min(46rem, 62%));
 
   h1 { margin: 0; font-size: clamp(2.4rem, min(7vw, 12vh), 5.4rem); font-weight: 800; line-height: 0.95; letter-spacing: -0.03em; color: inherit }
   .pitch { max-width: 25rem; margin: 0; font-size: 1.08rem; line-height: 1.5 }
-  form { display: flex; flex-wrap: wrap; align-items: center; gap: 0.5rem; margin: 0 }
+  form { display: flex; flex-wrap: wrap; align-items: center; gap: 0.75rem 1rem; margin: 0 }
   form > * { margin: 0; align-self: center }
-  label { display: flex; align-items: center; gap: 0.5rem; margin-left: 0.5rem; color: var(--faded) }
+  .row { --gap: 0.25rem; flex-wrap: nowrap }
+  label { display: flex; align-items: center; gap: 0.5rem; color: var(--faded) }
   input { width: 5.2rem }
   small { color: var(--faded) }
 }
@@ -224,3 +225,50 @@ dialog.camps { width: 26rem; p { color: var(--faded) } }
 dialog.help { width: 33rem; ul { display: grid; gap: 0.5rem; padding: 0; list-style: none } li { margin: 0 } b { color: var(--amber) } }
 
 .toasts { --toasts-inset: 4.5rem 1rem auto auto }
+
+/* Touch screens */
+
+.pad {
+  display: none;
+  grid-area: 3 / 1 / -1 / -1;
+  align-self: end;
+  gap: 0.6rem;
+
+  button { display: grid; place-items: center; width: 4.5rem; height: 4.5rem; border-radius: 50%; color: var(--cream); font-size: 1.8rem; touch-action: none; -webkit-touch-callout: none }
+  svg { width: 2rem; height: 2rem }
+  .key-spin { width: 6.5rem; margin-left: auto; border-radius: 3rem }
+  .is-held { background: var(--amber); color: #1c0e1a }
+}
+
+@media (any-pointer: coarse) {
+  .pad { display: flex }
+  .tray { width: min(100% - 21rem, 56rem); margin-left: 3rem }
+  button.part kbd { display: none }
+}
+
+/* Small windows, either way up */
+
+@media (max-width: 860px), (max-height: 560px), (any-pointer: coarse) and (max-width: 1200px) {
+  button.part { padding: 0.3rem 0; font-size: 0.66rem; border-radius: 8px; .emblem { width: 1.9rem; height: 1.9rem } small { font-size: inherit } span, kbd { display: none } }
+  .tray .parts { gap: 0.2rem }
+  .tray h2 { margin-bottom: 0.25rem; font-size: 0.62rem }
+}
+
+@media (max-width: 700px), (max-height: 560px) {
+  .hud { grid-template-columns: 13.5rem minmax(0, 1fr) auto; gap: 0.4rem; padding: 0.5rem }
+  .instruments { gap: 0.35rem; padding: 0.45rem 0.7rem 0.65rem; strong { font-size: 1.1rem } .headline p { display: block } .eyebrow { font-size: 0.6rem; letter-spacing: 0.06em } }
+  .meter { font-size: 0.76rem; gap: 0.15rem; small { font-size: 0.68rem } }
+  .radio { padding: 0.4rem 0.7rem; font-size: 0.76rem; .eyebrow { font-size: 0.6rem } }
+  .tip { padding: 0.35rem 0.7rem; font-size: 0.82rem }
+}
+
+@media (max-width: 700px) and (orientation: portrait) {
+  .hud { grid-template: "instruments toolbar" auto "radio radio" minmax(0, 1fr) "tip tip" auto "tray tray" auto "pad pad" auto / minmax(0, 1fr) auto }
+  .toolbar { display: grid; grid-template-columns: auto auto }
+  .tray { width: 100%; margin-left: 0 }
+  .pad { grid-area: pad; padding: 0.3rem 0.3rem 0.6rem }
+}
+
+@media (orientation: portrait) {
+  .title-screen { align-content: safe end; padding-bottom: 2.5rem; background: linear-gradient(0deg, rgb(28 12 24 / 0.92), rgb(28 12 24 / 0.75) 50%, transparent 68%) }
+}

@@ -11,6 +11,7 @@ import ./input
 import ./views/instruments { Instruments }
 import ./views/tray { DiscardDialog, Tray }
 import ./views/summit { Summit }
+import ./views/pad { Pad }
 import ./views/stage { Stage }
 import ./views/title { Title }
 
@@ -22,7 +23,7 @@ view Page() {
     } else if game.climb.is_finished() {
       <Summit/>
     } else {
-      <div class="hud"><Instruments/><Radio/><Toolbar/><Tip/><Tray/></div>
+      <div class="hud"><Instruments/><Radio/><Toolbar/><Tip/><Tray/><Pad/></div>
     }
     match game.panel {
       some(:discard(part)) => <DiscardDialog part={part}/>

@@ -14,8 +14,8 @@ const danger_color = "#ff4d5e"
 
 pub fn draw(pen: Pen, lens: Lens, climb: Climb, controls: Controls) {
   camp_names(pen, lens, climb)
-  if climb.is_at_stop() { reach_line(pen, lens, climb) }
   if outlook.forecast(climb, controls) is some(forecast) { expected_path(pen, lens, forecast) }
+  if climb.is_at_stop() { reach_line(pen, lens, climb) }
   if climb.craft.kit.has(:gauge) and climb.craft.stance == :flying { gauge_beam(pen, lens, climb) }
   if climb.craft.kit.has(:radio) and not climb.is_finished() { beacon(pen, lens, climb) }
 }
@@ -40,9 +40,9 @@ fn reach_line(pen: Pen, lens: Lens, climb: Climb) {
   top = craft.height() + outlook.reach(craft.kit, craft.height())
   (x, y) = lens.to_screen(Vector { x: craft.position.x, y: top })
   pen.set_line_dash([8.0, 8.0])
-  line(pen, "rgb(255 244 230 / 0.6)", 1.5, [(x, y), (lens.width, y)])
+  line(pen, "rgb(255 244 230 / 0.6)", 1.5, [(x - 2.0 * lens.scale(), y), (lens.width, y)])
   pen.set_line_dash(List<F64>())
-  tag(pen, "Highest you can get", x, y)
+  tag(pen, "Highest you can get", min(x + 14.0 * lens.scale(), lens.width - 90.0), y)
 }
 
 fn expected_path(pen: Pen, lens: Lens, forecast: outlook.Forecast) {

@@ -9,7 +9,7 @@ import ./paint { mix, progress }
 pub data Lens { focus: Vector, zoom: F64 = 1.0, width: F64 = 1280.0, height: F64 = 800.0 }
 
 // Pixels for each world unit.
-pub fn Lens.scale(self) -> F64 { @zoom * min(@height / 38.0, @width / 30.0) }
+pub fn Lens.scale(self) -> F64 { @zoom * min(@height / 38.0, @width / 42.0) }
 
 pub fn Lens.to_screen(self, point: Vector) -> (F64, F64) {
   offset = (point - @focus) * @scale()
@@ -32,14 +32,14 @@ pub fn Lens.altitude(self) -> F64 { progress(@focus.y, 4.0, Camp.summit.miles * 
 pub fn Lens.aimed_at(self, climb: Climb) -> Lens {
   craft = climb.craft
   drop = craft.position.y - climb.mountain.ground_at(craft.position.x)
-  lead = Vector { x: min(@width / @scale() * 0.1, 7.0), y: 3.0 - min(drop * 0.4, 10.0) }
+  lead = Vector { x: if @width > @height { 6.0 } else { 11.0 }, y: 3.0 - min(drop * 0.4, 10.0) }
   focus = craft.position + lead + craft.velocity * 0.3
   Lens { ..self, focus, zoom: mix(1.0, 0.66, progress(drop, 7.0, 30.0)) }
 }
 
 // The title screen shows the craft close up, clear of the words.
 pub fn Lens.close_up(self, climb: Climb) -> Lens {
-  near = Lens { ..self, zoom: 3.0 }
+  near = Lens { ..self, zoom: if @width > @height { 3.0 } else { 4.2 } }
   pixels = if @width > @height {
     Vector { x: -0.2 * @width, y: 0.08 * @height }
   } else {

@@ -62,11 +62,14 @@ pub fn forecast(climb: Climb, controls: Controls) -> Forecast? {
 
   spins = climb.is_at_stop() or (controls.spins and not craft.can_fly())
   wind = climb.wind()
+
+  // The dots are evenly spaced, and begin clear of the craft.
   var path = List<Vector>()
-  for tick in 0..9 * ticks_per_second {
+  for _ in 0..9 * ticks_per_second {
     _ = craft.tick(climb.mountain, Controls { spins }, wind)
     if craft.stance != :flying { break }
-    if tick % 16 == 15 { path.push(craft.position) }
+    gap = (craft.position - (path.last() else climb.craft.position)).length()
+    if gap >= if path.is_empty() { 2.6 } else { 0.8 } { path.push(craft.position) }
   }
 
   path.push(craft.position)

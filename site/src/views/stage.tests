@@ -1,5 +1,5 @@
 // These read the picture itself. At rest in a 1280 by 800 window, a world unit is 800 / 38 pixels,
-// and the craft's middle is 128 pixels left of the center and 2.48 units below it.
+// and the craft's middle is 6 units left of the center and 2.48 units below it.
 import test_tabs { BrowserTab, TestColor, css, wait }
 import ../helpers { checkpoint, leave, resume_at }
 import ../rules/kit { Kit }
@@ -10,7 +10,7 @@ with test_tabs
 const unit = 800.0 / 38.0
 
 fn color_near_craft(tab: BrowserTab, x: F64, y: F64) -> TestColor {
-  tab.color_at(css(".stage"), 512.0 + x * unit, 400.0 + (2.48 - y) * unit)
+  tab.color_at(css(".stage"), 640.0 + (x - 6.0) * unit, 400.0 + (2.48 - y) * unit)
 }
 
 fn settle(tab: BrowserTab) {

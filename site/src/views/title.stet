@@ -44,16 +44,18 @@ pub view Title() {
       >
         if game.saved_climb is none { "Start the climb" } else { "New climb" }
       </button>
-      <label>"Mountain" <input inputmode="numeric" value={edit @seed}/></label>
-      <button
-        type="button"
-        class="icon ghost"
-        aria-label="Pick another mountain"
-        data-tip="Pick another mountain"
-        on.click={@seed = game.random_seed()}
-      >
-        <Icon name={icons.dices}/>
-      </button>
+      <div class="row">
+        <label>"Mountain" <input inputmode="numeric" value={edit @seed}/></label>
+        <button
+          type="button"
+          class="icon ghost"
+          aria-label="Pick another mountain"
+          data-tip="Pick another mountain"
+          on.click={@seed = game.random_seed()}
+        >
+          <Icon name={icons.dices}/>
+        </button>
+      </div>
     </form>
     <small>
       if @seed is none {

@@ -1,0 +1,38 @@
+import test_tabs { BrowserTab, css, open_blank_tab, wait }
+import ../helpers { readouts }
+
+with test_tabs
+
+fn phone(width: Int, height: Int) -> BrowserTab {
+  tab = open_blank_tab()
+  tab.add_touch_screen()
+  tab.resize(width, height)
+  tab.visit("/?mountain=1")
+  tab.set_frame_rate(20)
+  tab.tap("Start the climb")
+  tab
+}
+
+test "two fingers fly the craft, and an interrupted touch lets go of both" {
+  tab = phone(390, 800)
+  tab.finger_down("Spin", 30.0, 30.0)
+  tab.finger_down("Tilt left", 30.0, 30.0, finger: 2)
+  wait(1500ms)
+  expect tab.count(css(".pad .is-held")) == 2 and readouts(tab)[0] != "0.00 mi"
+  tab.cancel_touch()
+  wait(6s)
+  expect tab.count(css(".pad .is-held")) == 0 and readouts(tab)[0] == "0.00 mi"
+}
+
+test "nothing overlaps or runs off the screen, on a phone either way up or on a tablet" {
+  for (width, height) in [(360, 640), (844, 390), (820, 1180)] {
+    tab = phone(width, height)
+    boxes = tab.bounding_boxes(css(".hud .glass"))
+    for index, box in boxes {
+      expect box.x >= 0.0 and box.x + box.width <= F64(width) and box.y + box.height <= F64(height)
+      expect not boxes[..index].any(other => other.overlaps(box))
+    }
+
+    tab.close()
+  }
+}
