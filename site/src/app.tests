@@ -41,3 +41,12 @@ test "a damaged save or a bad link still leaves a game to start" {
   tab.visit("/?mountain=everest")
   expect tab.is_enabled("Start the climb")
 }
+
+test "the sound stays off after a reload" {
+  tab = new_climb()
+  tab.press("m")
+  tab.reload()
+  tab.click("Start the climb")
+  tab.click("Turn the sound on")
+  expect tab.is_visible("Turn the sound off")
+}

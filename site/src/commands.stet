@@ -1,13 +1,15 @@
 // The things that a single key press does, as opposed to the controls that are held.
 import widgets/shortcuts { Command }
+import ./sound
 import ./game
 import ./rules/part { Part, removable_parts }
 
-pub type Action = restore | camps | help | leave(Part)
+pub type Action = restore | camps | mute | help | leave(Part)
 
 pub const general: List<Command<Action>> = [
   Command { id: :restore, label: "Back to the last checkpoint", keys: "r" },
   Command { id: :camps, label: "Choose an earlier camp", keys: "c" },
+  Command { id: :mute, label: "Turn the sound off or on", keys: "m" },
   Command { id: :help, label: "Pause, and show this help", keys: "p" },
 ]
 
@@ -26,6 +28,7 @@ pub fn press(key: KeyEvent) {
   match (@listener.press(key, all()) else return) {
     :restore => game.restore()
     :camps => game.open_panel(:camps)
+    :mute => sound.toggle()
     :help => game.open_panel(:help)
     :leave(part) => game.consider(part)
   }

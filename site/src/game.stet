@@ -3,6 +3,7 @@ import json { Json }
 import router
 import storage
 import widgets/toasts
+import ./sound
 import ./draw/paint { Pen }
 import ./draw/scene { Scene }
 import ./input
@@ -68,6 +69,7 @@ fn play(take next: Climb) {
   @suggested_seed = @climb.mountain.seed
   @is_on_title = false
   input.release_all()
+  sound.switch_on()
   router.replace("?mountain={@climb.mountain.seed}")
 }
 
@@ -99,7 +101,7 @@ pub fn consider(part: Part) {
 
 pub fn discard(part: Part) {
   close_panel()
-  _ = @climb.discard(part)
+  if @climb.discard(part) { sound.play(:discard) }
 }
 
 pub fn advance(seconds: F64) {
@@ -110,17 +112,32 @@ pub fn advance(seconds: F64) {
   }
 
   @scene.advance(@climb, seconds, @is_on_title or @climb.is_finished())
+  if @is_running {
+    sound.run_rotors(@climb.craft.spin, physics.density(@climb.craft.height()))
+  }
 }
 
 fn tick() {
   last_camp = @climb.latest.camp
   event = @climb.tick(input.controls) else return
   @scene.show(event, @climb)
+  if cue_for(event) is some(cue) { sound.play(cue) }
   is_at_camp = @climb.mountain.camp_at(@climb.craft.position.x) is not none
   if event == :crashed or (is_at_camp and event is not :bumped(_)) { save() }
-  if @climb.latest.camp != last_camp and not @climb.is_finished() {
-    toasts.show("Checkpoint saved at {@climb.latest.camp.label}", kind: :success, duration: 3s)
-  }
+  if @climb.latest.camp != last_camp { announce_camp() }
+}
+
+table cue_for(event: Event) -> sound.Cue? {
+  :took_off             => none
+  :hopped               => :hop
+  :bumped(_) or :landed => :touch
+  :crashed              => :crash
+}
+
+fn announce_camp() {
+  if @climb.is_finished() { return sound.play(:summit) }
+  sound.play(:camp)
+  toasts.show("Checkpoint saved at {@climb.latest.camp.label}", kind: :success, duration: 3s)
 }
 
 fn save() { @saved.set(Saved { logbook: @climb.logbook() }) }

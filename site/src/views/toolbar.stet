@@ -2,6 +2,7 @@
 import icons { Icon }
 import widgets/dialog
 import widgets/shortcuts
+import ../sound
 import ../commands
 import ../game
 
@@ -11,6 +12,13 @@ pub view Toolbar() {
       <Icon name={icons.rotate_ccw}/>
     </Tool>
     <Tool label="Camps" keys="C" on.click={game.open_panel(:camps)}><Icon name={icons.flag}/></Tool>
+    <Tool
+      label={if sound.is_muted { "Turn the sound on" } else { "Turn the sound off" }}
+      keys="M"
+      on.click={sound.toggle()}
+    >
+      <Icon name={if sound.is_muted { icons.volume_x } else { icons.volume_2 }}/>
+    </Tool>
     <Tool label="Pause and help" keys="P" on.click={game.open_panel(:help)}>
       <Icon name={icons.pause}/>
     </Tool>
