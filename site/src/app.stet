@@ -16,7 +16,7 @@ import ./views/stage { Stage }
 import ./views/title { Title }
 
 view Page() {
-  <main class="dark" on.keydown={press(event)} on.keyup={input.release(event.code)}>
+  <main class="dark" on.keydown={press(event)} on.keyup={release(event)}>
     <Stage/>
     if game.is_on_title {
       <Title/>
@@ -44,4 +44,10 @@ fn press(key: KeyEvent) {
 
   // A key that's still down from before a crash or a dialog shouldn't launch the craft.
   if not key.repeat { input.hold(key.code, control) }
+}
+
+// Some browsers press the focused button when Space comes up, even if it was flying the craft.
+fn release(key: KeyEvent) {
+  if key.code == "Space" and game.is_running { key.prevent_default() }
+  input.release(key.code)
 }

@@ -50,3 +50,11 @@ test "the sound stays off after a reload" {
   tab.click("Turn the sound on")
   expect tab.is_visible("Turn the sound off")
 }
+
+test "random clicks and keys don't break the page" {
+  set_time_limit(120s)
+  tab = new_climb()
+  tab.set_frame_rate(4)
+  tab.run_random_steps(40)
+  expect tab.is_visible(css(".stage"))
+}

@@ -3,7 +3,6 @@ import json { Json }
 import router
 import storage
 import widgets/toasts
-import ./sound
 import ./draw/paint { Pen }
 import ./draw/scene { Scene }
 import ./input
@@ -13,6 +12,7 @@ import ./rules/mountain { Seed }
 import ./rules/outlook
 import ./rules/part { Part }
 import ./rules/physics { tick_seconds }
+import ./sound
 
 data Saved is Json { logbook: Logbook? = none }
 
@@ -43,7 +43,7 @@ pub var panel: Panel? = none
 
 var scene = Scene(@climb)
 
-// Time that has passed, but is less than a whole tick.
+// How far the clock is from the latest tick, which is at most half a tick either way.
 var unspent_seconds = 0.0
 
 pub live is_running = not @is_on_title and @panel is none and not @climb.is_finished()
@@ -87,13 +87,25 @@ pub fn go_back_to(index: Size) {
   save()
 }
 
-// A dialog takes the keys, so the game would never hear a held one being let go.
+// A dialog takes the keys, so the game would never hear a held one being let go. Letting go fires a
+// spring that's being wound, so that's eased off too.
 pub fn open_panel(next: Panel) {
   input.release_all()
+  @climb.unwind()
   @panel = next
 }
 
 pub fn close_panel() { @panel = none }
+
+// A key that's let go in another window is never reported, and nobody is flying the craft.
+task pause_on_blur {
+  loop {
+    await Window.wait_for(["blur"])
+    input.release_all()
+    is_busy = @climb.craft.stance == :flying or @climb.craft.crouch > 0.0
+    if @is_running and is_busy { open_panel(:help) }
+  }
+}
 
 pub fn consider(part: Part) {
   if @climb.is_at_stop() and @climb.craft.kit.has(part) { open_panel(:discard(part)) }
@@ -144,6 +156,6 @@ fn save() { @saved.set(Saved { logbook: @climb.logbook() }) }
 
 pub fn draw(pen: Pen, width: F64, height: F64) {
   @scene.resize(width, height)
-  @scene.draw(pen, @climb)
+  @scene.draw(pen, @climb, if @is_running { @unspent_seconds } else { 0.0 })
   if not @is_on_title { @scene.draw_guides(pen, @climb, input.controls) }
 }

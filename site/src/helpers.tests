@@ -9,7 +9,7 @@ import ./rules/part { Part }
 
 pub fn new_climb() -> BrowserTab {
   tab = open_tab("/?mountain=1")
-  tab.set_frame_rate(20)
+  tab.set_frame_rate(10)
   tab.click("Start the climb")
   tab
 }
@@ -37,7 +37,7 @@ pub fn open_with(logbook: Logbook) -> BrowserTab {
   tab = open_blank_tab()
   tab.store(:local, "thin-air-ascent", "\{\"logbook\":{json.encode(logbook)}}")
   tab.visit("/")
-  tab.set_frame_rate(20)
+  tab.set_frame_rate(10)
   tab
 }
 

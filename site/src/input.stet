@@ -30,11 +30,3 @@ pub table control_for(code: Str) -> Control? {
 pub fn hold(source: Str, control: Control) { @held[source] = control }
 pub fn release(source: Str) { _ = @held.swap_remove(source) }
 pub fn release_all() { @held = Map() }
-
-// A key that's let go in another window is never reported.
-task release_on_blur {
-  loop {
-    await Window.wait_for(["blur"])
-    release_all()
-  }
-}

@@ -47,7 +47,7 @@ pub fn Scene.show(edit self, event: Event, climb: Climb) {
 }
 
 // The pen is in CSS pixels.
-pub fn Scene.draw(self, pen: Pen, climb: Climb) {
+pub fn Scene.draw(self, pen: Pen, climb: Climb, since_tick: F64) {
   dust_color = land.rim_color(@lens.altitude())
   sky.draw(pen, @lens, @seconds)
 
@@ -56,12 +56,18 @@ pub fn Scene.draw(self, pen: Pen, climb: Climb) {
   @dust.draw_wind(pen, dust_color)
   land.draw(pen, @lens, climb.mountain)
   landmarks.draw(pen, @lens, climb, @seconds)
-  if climb.craft.stance is not :wrecked(_) {
-    helicopter.draw(pen, climb.craft, climb.mountain.slope_at(climb.craft.position.x), @blade_angle)
-  }
-
+  if climb.craft.stance is not :wrecked(_) { @draw_craft(pen, climb, since_tick) }
   @dust.draw(pen, dust_color)
   land.draw_shade(pen, @lens, climb.mountain)
+  pen.restore()
+}
+
+// Frames and ticks don't keep step, so the craft would judder if it were drawn where it last was.
+fn Scene.draw_craft(self, pen: Pen, climb: Climb, since_tick: F64) {
+  craft = climb.craft
+  pen.save()
+  pen.translate(craft.velocity.x * since_tick, craft.velocity.y * since_tick)
+  helicopter.draw(pen, craft, climb.mountain.slope_at(craft.position.x), @blade_angle)
   pen.restore()
 }
 

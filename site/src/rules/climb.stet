@@ -120,6 +120,9 @@ pub fn Climb.discard(edit self, part: Part) -> Bool {
   @is_at_stop() and @craft.kit.discard(part, @craft.position.x)
 }
 
+// Eases off the hop spring without hopping.
+pub fn Climb.unwind(edit self) { @craft.crouch = 0.0 }
+
 // Goes back to the latest checkpoint. The clock isn't turned back.
 pub fn Climb.restore(edit self) {
   claim identical(@craft.kit, old @latest.kit) and @craft.stance == :resting

@@ -93,4 +93,8 @@ test "whatever a player does, the craft stays above ground and a checkpoint keep
       }
     }
   }
+
+  // Left alone, the craft never gets stuck sliding or bouncing.
+  run(edit climb, 40)
+  expect climb.craft.stance != :flying
 }

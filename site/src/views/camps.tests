@@ -60,3 +60,31 @@ test "a pause holds the craft in the air, and lets go of the keys" {
   wait(8s)
   expect readouts(tab)[0] == "0.00 mi"
 }
+
+test "a pause while the spring is being wound doesn't set off a hop" {
+  tab = resume_at(checkpoint(:frost))
+  tab.key_down("up")
+  wait(500ms)
+  tab.press("p")
+  tab.key_up("up")
+  expect tab.is_visible("Paused")
+  tab.press("p")
+  wait(400ms)
+  expect not tab.is_visible("Paused") and readouts(tab)[0] == "10.20 mi"
+}
+
+test "Space flies the craft without pressing the button that was last clicked" {
+  tab = new_climb()
+  tab.click("Last checkpoint")
+  hold(tab, "space", 1s)
+  expect readouts(tab)[0] != "0.00 mi"
+}
+
+test "leaving the tab in flight pauses the game" {
+  tab = new_climb()
+  tab.key_down("up")
+  wait(1s)
+  tab.hide()
+  tab.show()
+  expect tab.is_visible("Paused")
+}

@@ -8,7 +8,7 @@ fn phone(width: Int, height: Int) -> BrowserTab {
   tab.add_touch_screen()
   tab.resize(width, height)
   tab.visit("/?mountain=1")
-  tab.set_frame_rate(20)
+  tab.set_frame_rate(10)
   tab.tap("Start the climb")
   tab
 }

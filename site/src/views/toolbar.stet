@@ -32,7 +32,12 @@ view Tool(label: Str, keys: Str, children: view(), ...button) {
 }
 
 pub view HelpDialog() {
-  <dialog.Dialog class="help" aria-label="Paused" on.close={game.close_panel()}>
+  <dialog.Dialog
+    class="help"
+    aria-label="Paused"
+    on.close={game.close_panel()}
+    on.keydown={if event.key == "p" and not event.repeat { game.close_panel() }}
+  >
     <h2>"Paused"</h2>
     <ul>
       <li>
