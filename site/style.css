@@ -185,7 +185,7 @@ button.part {
   gap: 1rem;
   overflow-y: auto;
   padding: 1rem;
-  background: rgb(10 6 16 / 0.86);
+  background: #0d0814;
   animation: appear 2.6s;
 
   h1 { margin: 0; font-size: 1.5rem; color: inherit }
@@ -224,6 +224,7 @@ dialog.discard {
 dialog.camps { width: 26rem; p { color: var(--faded) } }
 dialog.help { width: 33rem; ul { display: grid; gap: 0.5rem; padding: 0; list-style: none } li { margin: 0 } b { color: var(--amber) } }
 
+.toast { border-color: var(--mint); background: #26151f; color: var(--cream) }
 .toasts { --toasts-inset: 4.5rem 1rem auto auto }
 
 /* Touch screens */

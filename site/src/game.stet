@@ -157,5 +157,7 @@ fn save() { @saved.set(Saved { logbook: @climb.logbook() }) }
 pub fn draw(pen: Pen, width: F64, height: F64) {
   @scene.resize(width, height)
   @scene.draw(pen, @climb, if @is_running { @unspent_seconds } else { 0.0 })
-  if not @is_on_title { @scene.draw_guides(pen, @climb, input.controls) }
+  if not @is_on_title and not @climb.is_finished() {
+    @scene.draw_guides(pen, @climb, input.controls)
+  }
 }

@@ -17,7 +17,9 @@ pub fn draw(pen: Pen, lens: Lens, climb: Climb, controls: Controls) {
   if outlook.forecast(climb, controls) is some(forecast) { expected_path(pen, lens, forecast) }
   if climb.is_at_stop() { reach_line(pen, lens, climb) }
   if climb.craft.kit.has(:gauge) and climb.craft.stance == :flying { gauge_beam(pen, lens, climb) }
-  if climb.craft.kit.has(:radio) and not climb.is_finished() { beacon(pen, lens, climb) }
+  if climb.craft.kit.has(:radio) and climb.craft.stance is not :wrecked(_) {
+    beacon(pen, lens, climb)
+  }
 }
 
 fn camp_names(pen: Pen, lens: Lens, climb: Climb) {
@@ -54,9 +56,9 @@ fn expected_path(pen: Pen, lens: Lens, forecast: outlook.Forecast) {
   }
 
   if forecast.ending == :flying { return }
-  (x, y) = lens.to_screen((forecast.path.last() else return) - Vector { y: 0.6 })
+  (x, y) = lens.to_screen(forecast.path.last() else return)
   if forecast.ending == :resting {
-    polygon(pen, color, [(x - 8.0, y), (x + 8.0, y), (x, y + 13.0)])
+    polygon(pen, color, [(x - 8.0, y - 13.0), (x + 8.0, y - 13.0), (x, y)])
   } else {
     line(pen, color, 3.5, [(x - 7.0, y - 7.0), (x + 7.0, y + 7.0)])
     line(pen, color, 3.5, [(x + 7.0, y - 7.0), (x - 7.0, y + 7.0)])

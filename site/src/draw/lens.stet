@@ -28,13 +28,20 @@ pub fn Lens.top(self) -> F64 { @focus.y + @height / 2.0 / @scale() }
 // How far up the mountain the view is, from 0 at base camp to 1 at the summit.
 pub fn Lens.altitude(self) -> F64 { progress(@focus.y, 4.0, Camp.summit.miles * units_per_mile) }
 
-// The view looks a little uphill, and draws back when the ground is far below.
+// The view looks a little uphill. It draws back when the ground is far below, or when there's a
+// tall cliff ahead, so that the place to land is in sight.
 pub fn Lens.aimed_at(self, climb: Climb) -> Lens {
   craft = climb.craft
   drop = craft.position.y - climb.mountain.ground_at(craft.position.x)
-  lead = Vector { x: if @width > @height { 6.0 } else { 11.0 }, y: 3.0 - min(drop * 0.4, 10.0) }
-  focus = craft.position + lead + craft.velocity * 0.3
-  Lens { ..self, focus, zoom: mix(1.0, 0.66, progress(drop, 7.0, 30.0)) }
+  looming =
+    progress(climb.mountain.ground_at(craft.position.x + 40.0) - craft.position.y, 17.0, 34.0)
+  lead = Vector {
+    x: (if @width > @height { 6.0 } else { 11.0 }) + 5.0 * looming,
+    y: 3.0 + 8.0 * looming - min(drop * 0.4, 10.0),
+  }
+
+  zoom = mix(1.0, 0.64, max(progress(drop, 7.0, 30.0), looming))
+  Lens { ..self, focus: craft.position + lead + craft.velocity * 0.3, zoom }
 }
 
 // The title screen shows the craft close up, clear of the words.

@@ -21,7 +21,9 @@ pub fn draw(pen: Pen, lens: Lens, seconds: F64) {
   pen.fill_rect(0, 0, lens.width, lens.height)
 
   stars(pen, lens.width, horizon + 80.0, progress(altitude, 0.35, 0.9), seconds)
-  sun(pen, lens.width * 0.84, lens.height * 0.2, altitude)
+
+  // The sun is about in line with the shadows, so a cliff that shades the craft hides it.
+  sun(pen, lens.width * 0.4 + lens.height * 0.5, lens.height * 0.12, altitude)
   phobos(pen, lens.width * (0.3 + 0.2 * altitude), lens.height * 0.27, altitude)
   planet(pen, lens, horizon)
   for layer in 0..3 {

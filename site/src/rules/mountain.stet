@@ -31,8 +31,6 @@ pub fn feet_at(y: F64) -> Feet {
   (y / units_per_mile * F64(feet_per_mile)).round().to_int_clamped(0, 16 * feet_per_mile)
 }
 
-pub fn y_at(height: Feet) -> F64 { F64(height) / F64(feet_per_mile) * units_per_mile }
-
 // Reads between a list's heights. Past either end, the land goes on level.
 fn height_in(heights: [F64], x: F64) -> F64 {
   left = x.floor().to_int_clamped(0, heights.size - 2)

@@ -43,7 +43,8 @@ pub fn weight_limit(camp: Camp, capacity: Int) -> Int {
   light * 10
 }
 
-// The path that the camera expects, and how the craft will be at the end of it.
+// The path that the camera expects the craft's feet to take, and how the craft will be at the end
+// of it.
 pub data Forecast { path: List<Vector>, ending: Stance }
 
 // On the ground this shows a full hop at the present lean. In thick air it shows where the craft
@@ -63,15 +64,16 @@ pub fn forecast(climb: Climb, controls: Controls) -> Forecast? {
   spins = climb.is_at_stop() or (controls.spins and not craft.can_fly())
   wind = climb.wind()
 
-  // The dots are evenly spaced, and begin clear of the craft.
+  // The dots are evenly spaced, and none is drawn over the craft.
   var path = List<Vector>()
   for _ in 0..9 * ticks_per_second {
     _ = craft.tick(climb.mountain, Controls { spins }, wind)
     if craft.stance != :flying { break }
-    gap = (craft.position - (path.last() else climb.craft.position)).length()
-    if gap >= if path.is_empty() { 2.6 } else { 0.8 } { path.push(craft.position) }
+    feet = Vector { x: craft.position.x, y: craft.height() }
+    is_clear = (feet - climb.craft.position).length() > 2.6
+    if is_clear and (feet - (path.last() else Vector {})).length() >= 0.8 { path.push(feet) }
   }
 
-  path.push(craft.position)
+  path.push(Vector { x: craft.position.x, y: craft.height() })
   Forecast { path, ending: craft.stance }
 }

@@ -80,7 +80,8 @@ test "the forecast ends where the craft comes down, and needs the camera" {
   for _ in 0..200 { _ = climb.tick(Controls { spins: true, steering: :left }) }
   expected = forecast(climb, Controls {}) else panic("the camera is on board")
   while climb.craft.stance == :flying { _ = climb.tick(Controls {}) }
-  expect expected.path.last() == climb.craft.position and expected.ending == :resting
+  expect expected.path.last() == climb.craft.position - Vector { y: 1.3 }
+    and expected.ending == :resting
 
   expect climb.discard(:camera)
   for _ in 0..200 { _ = climb.tick(spinning) }

@@ -51,7 +51,7 @@ view Lift(lift: Int, grams: Int, can_fly: Bool) {
       <div class="mark" style.left="{F64(grams) * 100.0 / F64(lift_scale)}%"></div>
     </div>
     <small>
-      if can_fly { "Enough lift to fly" } else { "Too little lift to take off, so it hops" }
+      if can_fly { "Enough lift to fly" } else { "Too little lift to spare, so it hops" }
     </small>
   </div>
 }

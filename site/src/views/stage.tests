@@ -13,16 +13,14 @@ fn color_near_craft(tab: BrowserTab, x: F64, y: F64) -> TestColor {
   tab.color_at(css(".stage"), 640.0 + (x - 6.0) * unit, 400.0 + (2.48 - y) * unit)
 }
 
-fn settle(tab: BrowserTab) {
-  tab.set_frame_rate(10)
-  wait(4s)
-}
+// The view glides into place after the title screen.
+const settling_time = 4s
 
 fn is_green(color: TestColor) -> Bool { color.g > color.r + 40 }
 
 test "a part is drawn on the craft until it's left, and then on the ground" {
   tab = resume_at(checkpoint(:foothills))
-  settle(tab)
+  wait(settling_time)
   expect is_green(color_near_craft(tab, -0.97, 0.15))
     and not is_green(color_near_craft(tab, -2.7, -0.95))
   leave(tab, "Spare battery")
@@ -39,7 +37,7 @@ fn shows_forecast(tab: BrowserTab) -> Bool {
 
 test "the dotted forecast goes with the camera" {
   tab = resume_at(checkpoint(:pangboche))
-  settle(tab)
+  wait(settling_time)
   expect shows_forecast(tab)
   leave(tab, "Camera")
   wait(200ms)
@@ -53,11 +51,28 @@ fn shows_line_at(tab: BrowserTab, height: F64) -> Bool {
 
 test "the dashed line is at the craft's reach, and rises when a part is left" {
   tab = resume_at(checkpoint(:pangboche))
-  settle(tab)
+  wait(settling_time)
   heavy = outlook.reach(Kit(), 375.0)
   light = outlook.reach(checkpoint(:pangboche, [:cage]).kit, 375.0)
   expect shows_line_at(tab, heavy) and not shows_line_at(tab, light)
   leave(tab, "Roll cage")
   wait(200ms)
   expect shows_line_at(tab, light) and not shows_line_at(tab, heavy)
+}
+
+// The arrow is five units from the craft, somewhere up and to the right.
+fn shows_arrow(tab: BrowserTab) -> Bool {
+  List.filled_by(10, step => 0.2 + 0.05 * F64(step)).any(angle => {
+    color_near_craft(tab, 5.0 * angle.cos(), 5.0 * angle.sin())
+      == TestColor { r: 255, g: 194, b: 71, a: 255 }
+  })
+}
+
+test "the arrow to the next camp goes with the radio" {
+  tab = resume_at(checkpoint(:pangboche))
+  wait(settling_time)
+  expect shows_arrow(tab)
+  leave(tab, "Radio")
+  wait(200ms)
+  expect not shows_arrow(tab)
 }

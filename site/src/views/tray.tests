@@ -26,7 +26,7 @@ test "a part that's left takes its mass and its help with it at once" {
 
 test "a lighter craft can fly again where a heavier one had to hop" {
   tab = resume_at(checkpoint(:lava, [:battery, :solar_wing]))
-  expect tab.is_visible("Too little lift to take off, so it hops")
+  expect tab.is_visible("Too little lift to spare, so it hops")
   leave(tab, "Radio")
   expect tab.is_visible("Enough lift to fly")
 }
