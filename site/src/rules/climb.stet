@@ -64,8 +64,16 @@ pub fn Climb.tick(edit self, controls: Controls) -> Event? {
   // The checkpoint is either left alone, or it holds just what the craft has now.
   claim identical(@latest, old @latest) or identical(@latest.kit, @craft.kit)
 
-  // Landing at a camp saves one, unless a higher camp has been reached.
-  claim if result == :landed and @mountain.camp_at(@craft.position.x) is some(camp) {
+  // The checkpoints of lower camps are kept just as they were saved.
+  claim if @latest.camp == old @latest.camp {
+    identical(@earlier, old @earlier)
+  } else {
+    identical(@earlier, old @checkpoints())
+  }
+
+  // Landing at a camp or leaving it saves one, unless a higher camp has been reached.
+  claim if result is some(:landed | :took_off | :hopped)
+      and @mountain.camp_at(@craft.position.x) is some(camp) {
     Int(camp) < Int(old @latest.camp)
       or (@latest.camp == camp and identical(@latest.kit, @craft.kit))
   }
