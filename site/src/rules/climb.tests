@@ -63,6 +63,25 @@ test "landing on the summit ends the climb" {
   expect climb.is_finished() and not climb.discard(:radio) and climb == finished
 }
 
+test "the route tells a hop from a flight" {
+  var climb = Climb(1)
+  run(edit climb, 1, spinning)
+  expect climb.route.size > 1 and climb.route.all(point => not point.is_hop)
+  land_at_camp(edit climb, :frost)
+  flown = climb.route.size
+  run(edit climb, 2, spinning)
+  expect climb.route.size > flown and climb.route[flown..].all(point => point.is_hop)
+}
+
+test "a crash is counted once, and the clock stops until the craft is restored" {
+  var climb = Climb(1)
+  expect climb.discard(:gauge)
+  run(edit climb, 3, spinning)
+  run(edit climb, 60)
+  climb.restore()
+  expect climb.crashes == 1 and 5 <= climb.seconds() <= 9
+}
+
 type Move = hold(Controls, tenths: u8) | leave(Part) | drop_in(Camp) | restore | reload
 
 test "whatever a player does, the craft stays above ground and a checkpoint keeps its kit" (

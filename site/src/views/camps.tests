@@ -45,6 +45,8 @@ test "the camps are listed with what they saved, and going back forgets the high
   expect readouts(tab) == ["0.00 mi", "100%", "3,600 g", "1,800 g", "100%"]
   tab.click("Camps")
   expect tab.texts(css(".camps li strong")) == ["Base Camp"]
+  tab.reload()
+  expect tab.is_visible("Start the climb")
 }
 
 test "a pause holds the craft in the air, and lets go of the keys" {

@@ -38,3 +38,10 @@ test "a flat battery in the shade is a dead end, with a way out" {
   expect tips(tab) == ["Stranded. The charge has run out, and the sun doesn't reach here."]
   expect tab.is_visible("Back to The Brink")
 }
+
+test "a craft that's low on charge is told to rest, until it has" {
+  tab = resume_at(checkpoint(:foothills, [:battery, :solar_wing], spent: 55_000))
+  expect tips(tab) == ["Low on charge. Rest here in the sun for a moment."]
+  wait(3s)
+  expect tips(tab) == []
+}

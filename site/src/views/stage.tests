@@ -1,9 +1,10 @@
 // These read the picture itself. At rest in a 1280 by 800 window, a world unit is 800 / 38 pixels,
 // and the craft's middle is 6 units left of the center and 2.48 units below it.
 import test_tabs { BrowserTab, TestColor, css, wait }
-import ../helpers { checkpoint, leave, resume_at }
+import ../helpers { checkpoint, hold, leave, resume_at }
 import ../rules/kit { Kit }
 import ../rules/outlook
+import ../rules/part { Part }
 
 with test_tabs
 
@@ -75,4 +76,21 @@ test "the arrow to the next camp goes with the radio" {
   leave(tab, "Radio")
   wait(200ms)
   expect not shows_arrow(tab)
+}
+
+// The beam makes the sky behind it redder.
+fn shows_beam(tab: BrowserTab) -> Bool {
+  List.filled_by(9, step => 509.5 + F64(step)).any(x => {
+    tab.color_at(css(".stage"), x, 490.0).g < tab.color_at(css(".stage"), x - 12.0, 490.0).g - 15
+  })
+}
+
+test "the beam to the ground goes with the height gauge" {
+  for missing in [[Part.camera].list(), [Part.camera, Part.gauge].list()] {
+    tab = resume_at(checkpoint(:foothills, missing))
+    wait(settling_time)
+    hold(tab, "up", 2s)
+    expect shows_beam(tab) == not missing.has(:gauge)
+    tab.close()
+  }
 }

@@ -29,12 +29,23 @@ fn finished_climb() -> BrowserTab {
 fn color_over(tab: BrowserTab, x: F64, miles: F64) -> TestColor {
   mountain = Mountain(1)
   along = (x - mountain.flag(:base).x) / (mountain.flag(:summit).x - mountain.flag(:base).x)
+  color_in_picture(tab, 130.0 + 1270.0 * along, 790.0 - 540.0 * miles / 13.6)
+}
+
+fn color_in_picture(tab: BrowserTab, x: F64, y: F64) -> TestColor {
   scale = tab.bounding_box(css("#poster")).width / 1600.0
-  tab.color_at(
-    css("#poster"),
-    (130.0 + 1270.0 * along) * scale,
-    (790.0 - 540.0 * miles / 13.6) * scale,
-  )
+  tab.color_at(css("#poster"), x * scale, y * scale)
+}
+
+test "the lowest piece has the first card, and is missing from the craft's portrait" {
+  tab = finished_climb()
+  battery_green = TestColor { r: 47, g: 191, b: 155, a: 255 }
+  cards = [630.0, 800.0, 970.0].map(x => color_in_picture(tab, x - 9.0, 876.0) == battery_green)
+  expect cards == [true, false, false]
+
+  // The portrait's middle is at (1462, 204), and it has 40 pixels to a unit.
+  expect color_in_picture(tab, 1462.0, 206.0) == TestColor { r: 233, g: 169, b: 44, a: 255 }
+  expect color_in_picture(tab, 1462.0 - 39.0, 197.0).g < 120
 }
 
 test "the picture marks each piece where it was left, and draws the route" {

@@ -53,3 +53,15 @@ test "the craft charges while it rests in the sun, but not in the shade or while
   wait(2s)
   expect readouts(shaded)[4] == "40%" and shaded.is_visible("In shade")
 }
+
+test "the bars show the lift, the mass and the charge" {
+  tab = resume_at(checkpoint(:brink, [:battery, :solar_wing], spent: 15_000, offset: -23.0))
+  bar = tab.bounding_box(css(".lift .bar"))
+  widths =
+    tab.bounding_boxes(css(".level, .lost")).map(box => (100.0 * box.width / bar.width).round())
+  mark = 100.0 * (tab.bounding_box(css(".mark")).x - bar.x) / bar.width
+
+  // The lift bar is full at base camp's 3,600 g, so it follows the air.
+  expect readouts(tab)[1] == "69%" and widths == [69.0, 45.0, 40.0]
+  expect mark.round() == 40.0
+}
