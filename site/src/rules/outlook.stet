@@ -45,7 +45,9 @@ pub fn weight_limit(camp: Camp, capacity: Int) -> Int {
 
 // The path that the camera expects the craft's feet to take, and how the craft will be at the end
 // of it.
-pub data Forecast { path: List<Vector>, ending: Stance }
+pub type Forecast { pub readonly path: List<Vector>, pub readonly ending: Stance }
+  // No line stops while the craft is still moving.
+  claim @ending is :resting | :wrecked(_)
 
 // On the ground this shows a full hop at the present lean. In thick air it shows where the craft
 // would come down with its rotors off, since they're only ever tapped there.
