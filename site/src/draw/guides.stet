@@ -48,16 +48,16 @@ fn reach_line(pen: Pen, lens: Lens, climb: Climb) {
 }
 
 fn expected_path(pen: Pen, lens: Lens, forecast: outlook.Forecast) {
-  color = if forecast.ending is :wrecked(_) { danger_color } else { safe_color }
+  is_safe = forecast.ending == :resting
+  color = if is_safe { safe_color } else { danger_color }
   for point in forecast.path {
     (x, y) = lens.to_screen(point)
     disc(pen, "rgb(28 14 26 / 0.35)", x, y, 3.2)
     disc(pen, color, x, y, 2.1)
   }
 
-  if forecast.ending == :flying { return }
   (x, y) = lens.to_screen(forecast.path.last() else return)
-  if forecast.ending == :resting {
+  if is_safe {
     polygon(pen, color, [(x - 8.0, y - 13.0), (x + 8.0, y - 13.0), (x, y)])
   } else {
     line(pen, color, 3.5, [(x - 7.0, y - 7.0), (x + 7.0, y + 7.0)])

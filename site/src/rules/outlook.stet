@@ -4,7 +4,7 @@ import ./climb { Climb }
 import ./craft { Controls, Stance, winding_seconds }
 import ./kit { Kit, launch_grams }
 import ./mountain { units_per_mile }
-import ./physics { tick_seconds, ticks_per_second }
+import ./physics { tick_seconds }
 import ./vector { Vector }
 
 // The advice allows this much more than a cliff's height, for a hop that starts some way back and
@@ -66,9 +66,10 @@ pub fn forecast(climb: Climb, controls: Controls) -> Forecast? {
   spins = climb.is_at_stop() or (controls.spins and not craft.can_fly())
   wind = climb.wind()
 
-  // The dots are evenly spaced, and none is drawn over the craft.
+  // The dots are evenly spaced, and none is drawn over the craft. Nothing charges in the air, so
+  // every flight comes down.
   var path = List<Vector>()
-  for _ in 0..9 * ticks_per_second {
+  loop {
     _ = craft.tick(climb.mountain, Controls { spins }, wind)
     if craft.stance != :flying { break }
     feet = Vector { x: craft.position.x, y: craft.height() }
