@@ -25,6 +25,56 @@ fn settled(camp: Camp, missing: [Part], percent: Int, ticks: Size = 0) -> Climb 
 
 fn line_of(climb: Climb) -> Forecast { forecast(climb, Controls {}) else panic("there's no line") }
 
+fn feet(craft: Craft) -> Vector { craft.position - Vector { y: 1.3 } }
+
+fn top_of(line: Forecast) -> F64 {
+  line.path.map(point => point.y).max() else panic("the line is empty")
+}
+
+// How far the line rises and how far it ends from the craft, in miles, and how it ends.
+fn summary(climb: Climb) -> (Text, Text, Stance) {
+  line = line_of(climb)
+  end = line.path.last() else panic("the line is empty")
+  rise = top_of(line) - climb.craft.height()
+  ((rise / 30.0).to_fixed(2), ((end - feet(climb.craft)).length() / 30.0).to_fixed(2), line.ending)
+}
+
+// A craft without these weighs 1,050 g.
+const stripped = [Part.battery, :solar_wing, :cage, :stabilizer, :gauge, :radio]
+
+test "the line allows for the charge that winding the spring takes" {
+  expect summary(settled(:pangboche, stripped, 28)) == ("0.41", "0.00", :wrecked(:hard_landing))
+  expect summary(settled(:pangboche, stripped, 60)) == ("0.41", "0.00", :resting)
+}
+
+test "the line is lower when the charge can't wind the spring and then run the rotors" {
+  expect summary(settled(:pangboche, stripped, 8)) == ("0.23", "0.00", :resting)
+}
+
+test "there's no line for a craft that's in the shade with no charge" {
+  mountain = Mountain(1)
+  flag = mountain.flag(:pangboche)
+  var offset = 0.0
+  while mountain.is_sunny(mountain.surface(flag.x + offset) + Vector { y: 1.3 }) { offset += 1.0 }
+  var climb =
+    Climb.resume(logbook_at(checkpoint(:pangboche, stripped, spent: 60_000, offset: offset)))
+  hold(edit climb, Controls {}, 60)
+  expect climb.craft.kit.charge == 0 and forecast(climb, Controls {}) is none
+}
+
+test "a craft that sits crooked on one leg straightens as it winds, and so does its line" {
+  climb = settled(:pangboche, [:battery, :solar_wing, :cage, :rear_leg, :gauge, :radio], 60)
+  expect climb.craft.kit.grams == 1080 and climb.craft.tilt == -0.25
+  expect summary(climb) == ("0.39", "0.00", :resting)
+}
+
+test "the line goes as soon as the camera is left" {
+  var climb = settled(:pangboche, stripped, 60)
+  expect forecast(climb, Controls {}) is not none
+  expect climb.discard(:camera)
+  expect forecast(climb, Controls {}) is none
+}
+
 // Some of these winds, if they held, would glance the craft off the next cliff and slow it enough
 // to land. README.md has the question that this raises.
 fn may_glance_off(wind: F64) -> Bool { 4.4 < wind < 5.3 }
@@ -63,8 +113,6 @@ fn any_stop(mountain: Mountain, edit rng: Rng, past: Camp) -> Climb {
     return Climb.resume(Logbook { ..logbook, seed: mountain.seed, ticks: rng.below(7200) })
   }
 }
-
-fn feet(craft: Craft) -> Vector { craft.position - Vector { y: 1.3 } }
 
 test "in the air, the line ends where and how the craft does if the wind holds" (seed: Seed) {
   mountain = Mountain(seed)
