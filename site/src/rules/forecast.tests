@@ -130,3 +130,67 @@ test "in the air, the line ends where and how the craft does if the wind holds" 
     expect line.ending == craft.stance and line.path.last() == feet(craft)
   }
 }
+
+data Hop { end: Vector, ending: Stance }
+
+// Plays the keys as README.md gives them, through `tick`, which moves a craft on and returns it.
+// Returns none if ten seconds of holding ↑ don't get the craft off the ground.
+fn play_hop(take craft: Craft, steering: Steering, tick: fn(Controls) -> Craft) -> Hop? {
+  for _ in 0..1200 {
+    if craft.stance == :resting { craft = tick(Controls { spins: true, steering }) }
+  }
+
+  if craft.stance == :resting { return none }
+  while craft.stance == :flying { craft = tick(Controls { spins: true }) }
+  Hop { end: feet(craft), ending: craft.stance }
+}
+
+fn promised_hop(climb: Climb, controls: Controls) -> Hop? {
+  line = try forecast(climb, controls)
+  Hop { end: line.path.last() else panic("the line is empty"), ending: line.ending }
+}
+
+// Leaves the craft leaning, partway through winding, or just down from a hop with ↑ still held.
+fn fidget(edit climb: Climb, edit rng: Rng) {
+  hold(edit climb, Controls { ..any_controls(edit rng), spins: false }, rng.below(60))
+  hold(edit climb, any_controls(edit rng), [0, rng.below(84), rng.below(84), 900][rng.below(4)])
+}
+
+test "in still air, the game plays the hop that the line showed, or none if there was no line" (
+  seed: Seed,
+) {
+  mountain = Mountain(seed)
+  var rng = random.new(seed)
+  for _ in 0..20 {
+    var climb = any_stop(mountain, edit rng, :pangboche)
+    fidget(edit climb, edit rng)
+    if not climb.is_at_stop() { continue }
+    controls = any_controls(edit rng)
+    promised = promised_hop(climb, controls)
+    expect promised == play_hop(climb.craft, controls.steering, keys => {
+      _ = climb.tick(keys)
+      climb.craft
+    })
+  }
+}
+
+test "anywhere on the ground, the line is the hop that the craft makes if the wind holds" (
+  seed: Seed,
+) {
+  mountain = Mountain(seed)
+  var rng = random.new(seed)
+  for _ in 0..20 {
+    var climb = any_stop(mountain, edit rng, :base)
+    fidget(edit climb, edit rng)
+    if not climb.is_at_stop() { continue }
+    controls = any_controls(edit rng)
+    var craft = copy climb.craft
+    hop = play_hop(climb.craft, controls.steering, keys => {
+      _ = craft.tick(mountain, keys, climb.wind())
+      craft
+    })
+
+    // A takeoff isn't a hop.
+    expect promised_hop(climb, controls) == if climb.craft.can_fly() { none } else { hop }
+  }
+}
