@@ -103,12 +103,6 @@ fn Craft.wind_up(edit self, mountain: Mountain, spins: Bool) -> Event? {
   :hopped
 }
 
-// Skips the winding, to try out a full hop on a copy of the craft.
-pub fn Craft.spring_now(edit self) {
-  @spin = 1.0
-  @leave_ground(physics.hop_speed(@kit.grams, 1.0))
-}
-
 fn Craft.idle(edit self, mountain: Mountain) {
   @turn_rotors(false)
   if @is_in_sun(mountain) { @kit.bask() }

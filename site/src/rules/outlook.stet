@@ -49,22 +49,29 @@ pub type Forecast { pub readonly path: List<Vector>, pub readonly ending: Stance
   // No line stops while the craft is still moving.
   claim @ending is :resting | :wrecked(_)
 
-// On the ground this shows a full hop at the present lean. In thick air it shows where the craft
-// would come down with its rotors off, since they're only ever tapped there.
+// Flies a copy of the craft in the wind that's blowing now. On the ground this shows the hop that
+// holding the rotors on would give. In thick air it shows where the craft would come down with its
+// rotors off, since they're only ever tapped there.
 pub fn forecast(climb: Climb, controls: Controls) -> Forecast? {
   claim if result is not none { climb.craft.kit.has(:camera) }
 
   var craft = copy climb.craft
   if not craft.kit.has(:camera) or climb.is_finished() { return none }
+  wind = climb.wind()
   match craft.stance {
     :resting if craft.can_fly() => return none
-    :resting => craft.spring_now()
+    :resting => while craft.stance == :resting {
+      _ = craft.tick(climb.mountain, Controls { ..controls, spins: true }, wind)
+
+      // The spring is slack if the charge is too low, or the key is still down from the last hop.
+      // Holding on won't mend either, since the winding uses up any sunlight as it comes.
+      if craft.stance == :resting and craft.crouch == 0.0 { return none }
+    }
     :flying => {}
     :wrecked(_) => return none
   }
 
   spins = climb.is_at_stop() or (controls.spins and not craft.can_fly())
-  wind = climb.wind()
 
   // The dots are evenly spaced, and none is drawn over the craft. Nothing charges in the air, so
   // every flight comes down.
