@@ -51,6 +51,18 @@ test "the line is lower when the charge can't wind the spring and then run the r
   expect summary(settled(:pangboche, stripped, 8)) == ("0.23", "0.00", :resting)
 }
 
+test "a hop that barely clears the craft still shows how high it goes" {
+  var climb = Climb.resume(logbook_at(checkpoint(:pangboche, stripped, spent: 57_000)))
+  top = top_of(line_of(climb))
+  var highest = 0.0
+  for _ in 0..600 {
+    _ = climb.tick(Controls { spins: true })
+    highest = max(highest, climb.craft.height())
+  }
+
+  expect highest > 377.0 and top == highest
+}
+
 test "there's no line for a craft that's in the shade with no charge" {
   mountain = Mountain(1)
   flag = mountain.flag(:pangboche)
