@@ -31,10 +31,12 @@ fn top_of(line: Forecast) -> F64 {
   line.path.map(point => point.y).max() else panic("the line is empty")
 }
 
+fn end_of(line: Forecast) -> Vector { line.path.last() else panic("the line is empty") }
+
 // How far the line rises and how far it ends from the craft, in miles, and how it ends.
 fn summary(climb: Climb) -> (Text, Text, Stance) {
   line = line_of(climb)
-  end = line.path.last() else panic("the line is empty")
+  end = end_of(line)
   rise = top_of(line) - climb.craft.height()
   ((rise / 30.0).to_fixed(2), ((end - feet(climb.craft)).length() / 30.0).to_fixed(2), line.ending)
 }
@@ -95,7 +97,7 @@ test "a long hop at Lava Falls is followed to its wreck on the ground" {
   for second in 0..60 {
     climb = settled(:lava, [:battery, :solar_wing], 60, ticks: second * 120)
     line = line_of(climb)
-    end = line.path.last() else panic("the line is empty")
+    end = end_of(line)
     expect climb.craft.kit.grams == 1440 and climb.craft.kit.charge == 60_000
     expect line.ending is :wrecked(_) or may_glance_off(climb.wind())
     expect (climb.mountain.nearest_ground(end) - end).length() < 1.3
@@ -126,7 +128,9 @@ fn any_stop(mountain: Mountain, edit rng: Rng, past: Camp) -> Climb {
   }
 }
 
-test "in the air, the line ends where and how the craft does if the wind holds" (seed: Seed) {
+test "in the air, the line peaks and ends where and how the craft does if the wind holds" (
+  seed: Seed,
+) {
   mountain = Mountain(seed)
   var rng = random.new(seed)
   for _ in 0..20 {
@@ -138,12 +142,20 @@ test "in the air, the line ends where and how the craft does if the wind holds" 
 
     var craft = copy climb.craft
     held = Controls { spins: controls.spins and not craft.can_fly() }
-    while craft.stance == :flying { _ = craft.tick(mountain, held, climb.wind()) }
-    expect line.ending == craft.stance and line.path.last() == feet(craft)
+    var top = feet(craft).y
+    while craft.stance == :flying {
+      _ = craft.tick(mountain, held, climb.wind())
+      top = max(top, feet(craft).y)
+    }
+
+    expect line.ending == craft.stance and end_of(line) == feet(craft)
+
+    // A craft that's on its way down has no top ahead of it.
+    expect top_of(line) == top or top == feet(climb.craft).y
   }
 }
 
-data Hop { end: Vector, ending: Stance }
+data Hop { top: F64, end: Vector, ending: Stance }
 
 // Plays the keys as README.md gives them, through `tick`, which moves a craft on and returns it.
 // Returns none if ten seconds of holding ↑ don't get the craft off the ground.
@@ -153,13 +165,18 @@ fn play_hop(take craft: Craft, steering: Steering, tick: fn(Controls) -> Craft) 
   }
 
   if craft.stance == :resting { return none }
-  while craft.stance == :flying { craft = tick(Controls { spins: true }) }
-  Hop { end: feet(craft), ending: craft.stance }
+  var top = feet(craft).y
+  while craft.stance == :flying {
+    craft = tick(Controls { spins: true })
+    top = max(top, feet(craft).y)
+  }
+
+  Hop { top, end: feet(craft), ending: craft.stance }
 }
 
 fn promised_hop(climb: Climb, controls: Controls) -> Hop? {
   line = try forecast(climb, controls)
-  Hop { end: line.path.last() else panic("the line is empty"), ending: line.ending }
+  Hop { top: top_of(line), end: end_of(line), ending: line.ending }
 }
 
 // Leaves the craft leaning, partway through winding, or just down from a hop with ↑ still held.
