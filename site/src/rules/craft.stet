@@ -46,6 +46,7 @@ pub fn Craft.parked(take kit: Kit, mountain: Mountain, x: F64) -> Craft {
 
 // The air is taken at the craft's feet, so that it agrees with the height gauge.
 pub fn Craft.height(self) -> F64 { @position.y - radius }
+pub fn Craft.feet(self) -> Vector { Vector { x: @position.x, y: @height() } }
 
 pub fn Craft.can_fly(self) -> Bool { physics.can_fly(@kit.grams, @height()) }
 pub fn Craft.is_in_sun(self, mountain: Mountain) -> Bool { mountain.is_sunny(@position) }

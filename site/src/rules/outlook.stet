@@ -73,17 +73,20 @@ pub fn forecast(climb: Climb, controls: Controls) -> Forecast? {
 
   spins = climb.is_at_stop() or (controls.spins and not craft.can_fly())
 
-  // The dots are evenly spaced, and none is drawn over the craft. Nothing charges in the air, so
-  // every flight comes down.
-  var path = List<Vector>()
+  // The dots are evenly spaced, and clear of the craft. Nothing charges in the air, so every flight
+  // comes down.
+  var path = List<Vector>(), top = craft.feet(), top_index: Size? = none
   loop {
     _ = craft.tick(climb.mountain, Controls { spins }, wind)
     if craft.stance != :flying { break }
-    feet = Vector { x: craft.position.x, y: craft.height() }
+    feet = craft.feet()
+    if feet.y > top.y { (top, top_index) = (feet, path.size) }
     is_clear = (feet - climb.craft.position).length() > 2.6
     if is_clear and (feet - (path.last() else Vector {})).length() >= 0.8 { path.push(feet) }
   }
 
-  path.push(Vector { x: craft.position.x, y: craft.height() })
+  // The top of a rise always gets a dot, however near it is to another or to the craft.
+  if top_index is some(index) { path.insert(index, top) }
+  path.push(craft.feet())
   Forecast { path, ending: craft.stance }
 }
