@@ -52,6 +52,7 @@ fn expected_path(pen: Pen, lens: Lens, forecast: outlook.Forecast) {
   color = if is_safe { safe_color } else { danger_color }
   for point in forecast.path {
     (x, y) = lens.to_screen(point)
+    if not (-4.0 < x < lens.width + 4.0 and -4.0 < y < lens.height + 4.0) { continue }
     disc(pen, "rgb(28 14 26 / 0.35)", x, y, 3.2)
     disc(pen, color, x, y, 2.1)
   }

@@ -186,6 +186,9 @@ fn Craft.steer(edit self, steering: Steering, wind: F64) {
 }
 
 fn Craft.meet_ground(edit self, mountain: Mountain) -> Event? {
+  // The camera flies a whole hop for every frame, and most of that is well clear of the ground.
+  if @height() > mountain.highest_near(@position.x) + radius { return none }
+
   contact = mountain.nearest_ground(@position)
   gap = (@position - contact).length()
   if gap >= radius { return none }

@@ -72,6 +72,14 @@ pub fn Mountain.nearest_ground(self, point: Vector) -> Vector {
   nearest
 }
 
+// The highest that `nearest_ground` could be for a point at x, which is much quicker to find.
+pub fn Mountain.highest_near(self, x: F64) -> F64 {
+  column = x.floor().to_int_clamped(2, @ground.size - 4)
+  var highest = @ground[column]
+  for step in -2..=3 { highest = max(highest, @ground[column + step]) }
+  highest
+}
+
 fn nearest_between(from: Vector, to: Vector, point: Vector) -> Vector {
   along = to - from
   from + along * ((point - from).dot(along) / along.dot(along)).clamp(0.0, 1.0)

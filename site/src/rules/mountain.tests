@@ -40,5 +40,13 @@ test "the nearest ground is as near as a fine search finds" (seed: Seed, x: u8, 
   expect (mountain.nearest_ground(point) - point).length().is_near(searched, 0.005)
 }
 
+test "the nearest ground is never above the highest that's near" (seed: Seed, lift: u8) {
+  mountain = Mountain(seed)
+  for step in 0..mountain.ground.size * 3 {
+    point = mountain.surface(F64(step) / 3.0) + Vector { y: F64(lift) / 16.0 }
+    expect mountain.nearest_ground(point).y <= mountain.highest_near(point.x) + 1e-9
+  }
+}
+
 expect feet_at(408.0) == 71_808
 expect feet_at(-3.0) == 0
