@@ -45,6 +45,42 @@ test "the dotted forecast goes with the camera" {
   expect not shows_forecast(tab)
 }
 
+fn is_red(color: TestColor) -> Bool { color == TestColor { r: 255, g: 77, b: 94, a: 255 } }
+
+// The pause lets the view settle without the craft charging.
+fn stripped_at_pangboche(percent: u16) -> BrowserTab {
+  missing = [Part.battery, :solar_wing, :cage, :stabilizer, :gauge, :radio]
+  spent = (60 - percent) * 1000
+  tab = resume_at(checkpoint(:pangboche, missing, spent: spent))
+  tab.press("p")
+  wait(settling_time)
+  tab.click("Carry on")
+  wait(200ms)
+  tab
+}
+
+// The colors of the line's top, the middle of a landing mark, and the arm of a cross.
+fn line_colors(tab: BrowserTab) -> List<TestColor> {
+  [(0.0, 0.41 * 30.0 - 1.3), (0.0, -0.85), (0.25, -1.55)].map(
+    ((x, y)) => color_near_craft(tab, x, y)
+  )
+}
+
+test "a hop that would be a wreck has a red line and a cross, and is one" {
+  tab = stripped_at_pangboche(24)
+  expect line_colors(tab).map(is_red) == [true, false, true]
+  hold(tab, "up", 7s)
+  expect tab.has_text(css(".tip-place"), "Wrecked.")
+}
+
+test "a hop that would land has a green line and a landing mark, and lands" {
+  tab = stripped_at_pangboche(60)
+  expect line_colors(tab).map(is_green) == [true, true, false]
+  hold(tab, "up", 7s)
+  wait(1s)
+  expect not tab.has_text(css(".tip-place"), "Wrecked.") and shows_forecast(tab)
+}
+
 // The line is dashed, so this looks along it for a dash.
 fn shows_line_at(tab: BrowserTab, height: F64) -> Bool {
   [6.0, 6.2, 6.4, 6.6].any(x => color_near_craft(tab, x, height - 1.3).g > 90)
