@@ -82,6 +82,14 @@ test "a craft that sits crooked on one leg straightens as it winds, and so does 
   expect summary(climb) == ("0.39", "0.00", :resting)
 }
 
+test "there's no line while the key is still down from the last hop" {
+  var climb = settled(:pangboche, stripped, 60)
+  hold(edit climb, Controls { spins: true }, 1200)
+  expect climb.is_at_stop() and forecast(climb, Controls { spins: true }) is none
+  hold(edit climb, Controls {}, 1)
+  expect forecast(climb, Controls {}) is not none
+}
+
 test "the line goes as soon as the camera is left" {
   var climb = settled(:pangboche, stripped, 60)
   expect forecast(climb, Controls {}) is not none
@@ -100,6 +108,7 @@ test "a long hop at Lava Falls is followed to its wreck on the ground" {
     end = end_of(line)
     expect climb.craft.kit.grams == 1440 and climb.craft.kit.charge == 60_000
     expect line.ending is :wrecked(_) or may_glance_off(climb.wind())
+    expect promised_hop(climb, Controls {}) == hop_in_steady_wind(climb, :straight)
     expect (climb.mountain.nearest_ground(end) - end).length() < 1.3
   }
 }
@@ -174,6 +183,14 @@ fn play_hop(take craft: Craft, steering: Steering, tick: fn(Controls) -> Craft) 
   Hop { top, end: feet(craft), ending: craft.stance }
 }
 
+fn hop_in_steady_wind(climb: Climb, steering: Steering) -> Hop? {
+  var craft = copy climb.craft
+  play_hop(climb.craft, steering, keys => {
+    _ = craft.tick(climb.mountain, keys, climb.wind())
+    craft
+  })
+}
+
 fn promised_hop(climb: Climb, controls: Controls) -> Hop? {
   line = try forecast(climb, controls)
   Hop { top: top_of(line), end: end_of(line), ending: line.ending }
@@ -213,11 +230,7 @@ test "anywhere on the ground, the line is the hop that the craft makes if the wi
     fidget(edit climb, edit rng)
     if not climb.is_at_stop() { continue }
     controls = any_controls(edit rng)
-    var craft = copy climb.craft
-    hop = play_hop(climb.craft, controls.steering, keys => {
-      _ = craft.tick(mountain, keys, climb.wind())
-      craft
-    })
+    hop = hop_in_steady_wind(climb, controls.steering)
 
     // A takeoff isn't a hop.
     expect promised_hop(climb, controls) == if climb.craft.can_fly() { none } else { hop }
