@@ -17,14 +17,24 @@ test "a hard landing wrecks the craft, and Enter goes back to camp" {
   expect tab.is_enabled("Radio") and readouts(tab)[3] == "1,720 g"
 }
 
-test "a craft that's too heavy is told so, and only the radio gives the figure" {
+const too_heavy = "Probably too heavy to reach Lava Falls. Leave a part behind."
+
+test "a craft that's too heavy is told so, until it's down to the limit" {
   tab = resume_at(checkpoint(:brink))
   expect tab.texts(css(".limit")) == ["Weigh 1,730 g or less for Lava Falls."]
+  expect tips(tab) == [too_heavy]
+  leave(tab, "Camera")
+  expect readouts(tab)[3] == "1,730 g" and tips(tab) == []
+}
+
+test "the limit and the warning both go with the radio, and come back with it" {
+  tab = resume_at(checkpoint(:brink))
   leave(tab, "Radio")
   expect tab.texts(css(".radio")) == ["No signal"]
-  expect tips(tab) == ["Probably too heavy to reach Lava Falls. Leave a part behind."]
-  leave(tab, "Camera")
-  expect tips(tab) == []
+  expect readouts(tab)[3] == "1,750 g" and tips(tab) == []
+  tab.press("r")
+  expect tab.texts(css(".limit")) == ["Weigh 1,730 g or less for Lava Falls."]
+  expect tips(tab) == [too_heavy]
 }
 
 test "the first hops come with a lesson" {
