@@ -6,12 +6,14 @@ import widgets/toasts
 import ./draw/paint { Pen }
 import ./draw/scene { Scene }
 import ./input
+import ./rules/advice { advice }
 import ./rules/climb { Climb, Logbook }
 import ./rules/craft { Event }
 import ./rules/mountain { Seed }
 import ./rules/outlook
 import ./rules/part { Part }
 import ./rules/physics { tick_seconds }
+import ./rules/radio
 import ./sound
 
 data Saved is Json { logbook: Logbook? = none }
@@ -51,7 +53,11 @@ pub live is_running = not @is_on_title and @panel is none and not @climb.is_fini
 // The limit takes a search to find, so it follows only these two values and not the whole climb.
 live goal = @climb.goal()
 live capacity = @climb.craft.kit.capacity()
-pub live weight_limit = outlook.weight_limit(@goal, @capacity)
+live weight_limit = outlook.weight_limit(@goal, @capacity)
+
+// The views only get the limit through these, so none of them can show it without the radio.
+pub live signal = radio.signal(@climb, @weight_limit)
+pub live tip = advice(@climb, @weight_limit)
 
 fn linked_seed() -> Seed? { Seed.of(try (try router.query("mountain")).to_int()) }
 pub fn random_seed() -> Seed { 1 + Random.below(99_999) }

@@ -5,6 +5,7 @@ import ../rules/camp { Camp }
 import ../rules/climb { Climb }
 import ../rules/craft { Controls }
 import ../rules/outlook
+import ../rules/radio
 import ../rules/vector { Vector }
 import ./lens { Lens }
 import ./paint { Pen, box, disc, line, polygon, write }
@@ -17,9 +18,7 @@ pub fn draw(pen: Pen, lens: Lens, climb: Climb, controls: Controls) {
   if outlook.forecast(climb, controls) is some(forecast) { expected_path(pen, lens, forecast) }
   if climb.is_at_stop() { reach_line(pen, lens, climb) }
   if climb.craft.kit.has(:gauge) and climb.craft.stance == :flying { gauge_beam(pen, lens, climb) }
-  if climb.craft.kit.has(:radio) and climb.craft.stance is not :wrecked(_) {
-    beacon(pen, lens, climb)
-  }
+  if radio.beacon(climb) is some(camp) { beacon(pen, lens, climb, camp) }
 }
 
 fn camp_names(pen: Pen, lens: Lens, climb: Climb) {
@@ -76,8 +75,8 @@ fn gauge_beam(pen: Pen, lens: Lens, climb: Climb) {
 }
 
 // An arrow that circles the craft and points at the next camp, while that's out of sight.
-fn beacon(pen: Pen, lens: Lens, climb: Climb) {
-  flag = climb.mountain.flag(climb.goal())
+fn beacon(pen: Pen, lens: Lens, climb: Climb, camp: Camp) {
+  flag = climb.mountain.flag(camp)
   (flag_x, flag_y) = lens.to_screen(flag)
   if 0.0 < flag_x < lens.width and 0.0 < flag_y < lens.height { return }
   toward = flag - climb.craft.position

@@ -1,7 +1,7 @@
 // The words over the picture: Mission Control's messages, and advice on what to do next.
 import icons { Icon }
 import ../game
-import ../rules/advice { Advice, advice }
+import ../rules/advice { Advice }
 import ../rules/camp { Camp }
 import ../rules/kit { launch_grams }
 
@@ -21,15 +21,15 @@ table briefing(goal: Camp) -> Str {
 }
 
 pub view Radio() {
-  live goal = game.climb.goal()
-
   <aside class="radio glass" aria-label="Radio">
-    if game.climb.craft.kit.has(:radio) {
+    if game.signal is some(signal) {
       <p class="eyebrow"><Icon name={icons.radio_tower}/>"Mission Control"</p>
-      <p class="briefing">{briefing(@goal)}</p>
-      if game.weight_limit < launch_grams {
+      <p class="briefing">{briefing(signal.goal)}</p>
+      if signal.weight_limit < launch_grams {
         <p class="limit">
-          "Weigh " <b>"{game.weight_limit.with_commas()} g"</b> " or less for {@goal.label}."
+          "Weigh "
+          <b>"{signal.weight_limit.with_commas()} g"</b>
+          " or less for {signal.goal.label}."
         </p>
       }
     } else {
@@ -39,10 +39,8 @@ pub view Radio() {
 }
 
 pub view Tip() {
-  live tip = advice(game.climb, game.weight_limit)
-
   <div class="tip-place" role="status">
-    if @tip is some(tip) {
+    if game.tip is some(tip) {
       <div class="tip glass" class.is-urgent={tip is :wrecked(_) | :stranded | :too_heavy}>
         <p><Words tip={tip}/></p>
         if tip is :wrecked(_) | :stranded {

@@ -37,6 +37,12 @@ test "the limit and the warning both go with the radio, and come back with it" {
   expect tips(tab) == [too_heavy]
 }
 
+test "the limit is for the batteries that the craft has now" {
+  tab = resume_at(checkpoint(:brink))
+  leave(tab, "Spare battery")
+  expect tab.texts(css(".limit")) == ["Weigh 1,710 g or less for Lava Falls."]
+}
+
 test "the first hops come with a lesson" {
   tab = resume_at(checkpoint(:lava, [:battery, :solar_wing]))
   expect tips(tab)
