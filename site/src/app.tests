@@ -1,5 +1,5 @@
 import test_tabs { css, open_blank_tab, open_tab, wait }
-import ./helpers { checkpoint, logbook_at, new_climb, open_with }
+import ./helpers { checkpoint, hold, logbook_at, new_climb, open_with, readouts, resume_at }
 
 with test_tabs
 
@@ -40,6 +40,14 @@ test "a damaged save or a bad link still leaves a game to start" {
   tab.store(:local, "thin-air-ascent", `{"logbook":{"seed":1}}`)
   tab.visit("/?mountain=everest")
   expect tab.is_enabled("Start the climb")
+}
+
+test "a save that drops the craft through the mountain doesn't freeze the page" {
+  tab = resume_at(checkpoint(:pangboche, offset: 5000.0))
+  hold(tab, "up", 1s)
+  tab.press("c")
+  tab.click("Go back to Base Camp")
+  expect readouts(tab)[0] == "0.00 mi"
 }
 
 test "the sound stays off after a reload" {

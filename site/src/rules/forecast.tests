@@ -236,3 +236,36 @@ test "anywhere on the ground, the line is the hop that the craft makes if the wi
     expect promised_hop(climb, controls) == if climb.craft.can_fly() { none } else { hop }
   }
 }
+
+// A damaged save can put the craft past the summit. Its first move takes it back inside the
+// mountain, where there's nothing to land on.
+test "a flight that never comes down has no line, rather than being followed forever" {
+  var climb = Climb.resume(logbook_at(checkpoint(:pangboche, stripped, offset: 5000.0)))
+  expect forecast(climb, Controls {}) is none
+  hold(edit climb, Controls { spins: true }, 30 * 120)
+  expect climb.craft.stance == :flying and forecast(climb, Controls {}) is none
+}
+
+// These start higher and faster than a player could, so they're the longest flights that there are.
+test "every flight ends in under a minute, which is half of what the camera will follow" (
+  seed: Seed,
+) {
+  mountain = Mountain(seed)
+  (back, front) = mountain.bounds()
+  var rng = random.new(seed)
+  for _ in 0..10 {
+    kit = any_stop(mountain, edit rng, :base).craft.kit
+    var craft = Craft.parked(kit, mountain, back + (front - back) * rng.float())
+    craft.stance = :flying
+    craft.position.y += max(330.0 - craft.position.y, 30.0) * rng.float().powi(3)
+    craft.velocity = Vector { x: 50.0 * rng.float() - 25.0, y: 30.0 * rng.float() - 12.0 }
+    craft.tilt = 1.1 * rng.float() - 0.55
+    wind = 12.8 * rng.float() - 6.4
+    keys = Controls { spins: rng.below(2) == 0 and not craft.can_fly() }
+    for _ in 0..60 * 120 {
+      if craft.stance == :flying { _ = craft.tick(mountain, keys, wind) }
+    }
+
+    expect craft.stance != :flying
+  }
+}

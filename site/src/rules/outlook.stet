@@ -1,7 +1,7 @@
 // Looks ahead for the player: how high the craft can get, and where it will come down.
 import ./camp { Camp }
 import ./climb { Climb }
-import ./craft { Controls, Stance, winding_seconds }
+import ./craft { Controls, Craft, Stance, winding_seconds }
 import ./kit { Kit, launch_grams }
 import ./mountain { units_per_mile }
 import ./physics { tick_seconds }
@@ -11,8 +11,16 @@ import ./vector { Vector }
 // leans as it goes. A very good pilot can do with less.
 const clearance = 2.6
 
+// Looking ahead is done for every frame, so it must never go on forever. This is four times as long
+// as any flight that has been found.
+pub const horizon_ticks = 120 * physics.ticks_per_second
+
 // How far the craft can rise from ground at this height, going straight up on full batteries.
-pub fn reach(kit: Kit, ground: F64) -> F64 { reach_of(kit.grams, kit.capacity(), ground) }
+pub fn reach(kit: Kit, ground: F64) -> F64 {
+  claim terminates
+
+  reach_of(kit.grams, kit.capacity(), ground)
+}
 
 fn reach_of(grams: Int, capacity: Int, ground: F64) -> F64 {
   var y = ground, speed = physics.takeoff_speed(grams, ground), charge = capacity
@@ -20,7 +28,8 @@ fn reach_of(grams: Int, capacity: Int, ground: F64) -> F64 {
     charge -= physics.winding_cost * (winding_seconds / tick_seconds).to_int_clamped(0, 999)
   }
 
-  while speed > 0.0 {
+  for _ in 0..horizon_ticks {
+    if speed <= 0.0 { break }
     charge -= physics.spin_cost
     thrust = physics.thrust(grams, y, 0.0, if charge >= 0 { 1.0 } else { 0.0 })
     speed += (thrust + physics.drag(grams, y, Vector { y: speed })).y * tick_seconds
@@ -32,6 +41,8 @@ fn reach_of(grams: Int, capacity: Int, ground: F64) -> F64 {
 
 // The most that the craft can weigh, to ten grams, and still get up the last cliff before a camp.
 pub fn weight_limit(camp: Camp, capacity: Int) -> Int {
+  claim terminates
+
   foot = camp.miles * units_per_mile - camp.cliff
   var light = 0, heavy = launch_grams / 10
   while light < heavy {
@@ -55,12 +66,26 @@ pub type Forecast { pub readonly path: List<Vector>, pub readonly ending: Stance
 pub fn forecast(climb: Climb, controls: Controls) -> Forecast? {
   claim if result is not none { climb.craft.kit.has(:camera) }
 
-  var craft = copy climb.craft
+  // Winding and flying together are never followed for more than two minutes.
+  spec two_minutes = 2 * 60 * physics.ticks_per_second
+  claim terminates
+  claim Craft.tick.calls.size <= two_minutes
+
+  // Nothing else costs a craft in the air its line.
+  claim if result is none and climb.craft.kit.has(:camera) and climb.craft.stance == :flying {
+    climb.is_finished() or Craft.tick.calls.size == two_minutes
+  }
+
+  var craft = copy climb.craft, ticks_left = horizon_ticks
   if not craft.kit.has(:camera) or climb.is_finished() { return none }
   wind = climb.wind()
   match craft.stance {
     :resting if craft.can_fly() => return none
     :resting => while craft.stance == :resting {
+      invariant ticks_left >= 0 and Craft.tick.calls.size == horizon_ticks - ticks_left
+
+      if ticks_left == 0 { return none }
+      ticks_left -= 1
       _ = craft.tick(climb.mountain, Controls { ..controls, spins: true }, wind)
 
       // The spring is slack if the charge is too low, or the key is still down from the last hop.
@@ -73,10 +98,13 @@ pub fn forecast(climb: Climb, controls: Controls) -> Forecast? {
 
   spins = climb.is_at_stop() or (controls.spins and not craft.can_fly())
 
-  // The dots are evenly spaced, and clear of the craft. Nothing charges in the air, so every flight
-  // comes down.
+  // The dots are evenly spaced, and clear of the craft.
   var path = List<Vector>(), top = craft.feet(), top_index: Size? = none
   loop {
+    invariant ticks_left >= 0 and Craft.tick.calls.size == horizon_ticks - ticks_left
+
+    if ticks_left == 0 { return none }
+    ticks_left -= 1
     _ = craft.tick(climb.mountain, Controls { spins }, wind)
     if craft.stance != :flying { break }
     feet = craft.feet()

@@ -1,4 +1,3 @@
-import ./craft { Craft }
 import ./kit { without }
 import ./mountain { Mountain, Seed }
 import ./part { Part }
