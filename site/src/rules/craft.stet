@@ -1,8 +1,9 @@
 // The helicopter in motion: spinning up, flying, hopping, landing and resting.
+import ./air { lift_grams }
 import ./kit { Kit }
-import ./mountain { Mountain }
+import ./mountain { Mountain, feet_at }
 import ./physics { tick_seconds }
-import ./vector { Vector, upward }
+import ./vector { Vector, is_angle, upward }
 
 // The craft meets the ground as a circle of this radius.
 pub const radius = 1.3
@@ -25,15 +26,16 @@ pub type Crash = hard_landing | hit_cliff
 pub type Stance = resting | flying | wrecked(Crash)
 pub type Event = took_off | hopped | bumped(speed: F64) | landed | crashed
 
+pub type Fraction = F64 where 0.0 <= it <= 1.0
+
 pub data Craft {
   kit: Kit,
   position: Vector,
   velocity: Vector = Vector {},
   stance: Stance = :resting,
   tilt: F64 = 0.0,
-  // These two go from 0 to 1.
-  spin: F64 = 0.0,
-  crouch: F64 = 0.0,
+  spin: Fraction = 0.0,
+  crouch: Fraction = 0.0,
   // Holding the rotors on to soften a landing mustn't start another hop, so that needs a new press.
   awaits_release: Bool = false,
 }
@@ -58,6 +60,15 @@ pub fn Craft.tick(edit self, mountain: Mountain, controls: Controls, wind: F64) 
 
   // Charge only comes from resting in sunlight.
   claim if @kit.charge > old @kit.charge { old @stance == :resting and old @is_in_sun(mountain) }
+
+  // It takes off only where its lift is at least 115% of its weight, and hops only where it isn't.
+  spec has_lift_to_spare = lift_at_feet(old self) * 100 >= old @kit.grams * 115
+  claim if result == :took_off { has_lift_to_spare }
+  claim if result == :hopped { not has_lift_to_spare }
+
+  // Until it meets the ground, a craft in the air moves just as `drift` says.
+  spec moved = drifted(old self, mountain, controls, wind)
+  claim if old @stance == :flying and moved.touch(mountain) is none { identical(self, moved) }
 
   match @stance {
     :resting => @rest(mountain, controls)
@@ -137,6 +148,26 @@ fn Craft.sag(self) -> F64 {
 }
 
 fn Craft.fly(edit self, mountain: Mountain, controls: Controls, wind: F64) -> Event? {
+  @drift(mountain, controls, wind)
+  @meet_ground(mountain)
+}
+
+// Moves the craft through the air for one tick, as if there were no ground.
+fn Craft.drift(edit self, mountain: Mountain, controls: Controls, wind: F64) {
+  // The rotors push with the lift at the height where the craft is, against the mass that it has.
+  claim identical(@velocity.y, pushed(old self, @tilt, @spin, wind).y)
+  claim identical(@velocity.x, pushed(old self, @tilt, @spin, wind).x)
+    or (@velocity.x == 0.0
+      and (@position.x == mountain.bounds().0 or @position.x == mountain.bounds().1))
+  claim identical(@position.y, old @position.y + @velocity.y * tick_seconds)
+
+  // Where that lift is less than its mass, nothing makes a rising craft rise faster.
+  claim if lift_at_feet(old self) < @kit.grams
+      and 0.0 <= old @velocity.y <= 1000.0
+      and is_angle(@tilt) {
+    @velocity.y <= old @velocity.y
+  }
+
   @turn_rotors(controls.spins or @is_braking(mountain))
   @steer(controls.steering, wind)
   drag = physics.drag(@kit.grams, @height(), @velocity - Vector { x: wind })
@@ -149,8 +180,23 @@ fn Craft.fly(edit self, mountain: Mountain, controls: Controls, wind: F64) -> Ev
     @position.x = @position.x.clamp(back, front)
     @velocity.x = 0.0
   }
+}
 
-  @meet_ground(mountain)
+// A claim can't edit a craft, so it calls this.
+fn drifted(take craft: Craft, mountain: Mountain, controls: Controls, wind: F64) -> Craft {
+  craft.drift(mountain, controls, wind)
+  craft
+}
+
+spec fn lift_at_feet(craft: Craft) -> Int { lift_grams(feet_at(craft.position.y - radius)) }
+
+// The craft's velocity after a tick of lift, gravity and drag.
+spec fn pushed(craft: Craft, tilt: F64, spin: F64, wind: F64) -> Vector {
+  lift = physics.gravity * (F64(lift_at_feet(craft)) * spin * spin / F64(craft.kit.grams))
+  force = Vector { x: tilt.sin() * lift, y: tilt.cos() * lift } - Vector { y: physics.gravity }
+  drag =
+    physics.drag(craft.kit.grams, craft.position.y - radius, craft.velocity - Vector { x: wind })
+  craft.velocity + (force + drag) * tick_seconds
 }
 
 fn Craft.thrust(self) -> Vector { physics.thrust(@kit.grams, @height(), @tilt, @spin) }
@@ -185,14 +231,21 @@ fn Craft.steer(edit self, steering: Steering, wind: F64) {
   }
 }
 
-fn Craft.meet_ground(edit self, mountain: Mountain) -> Event? {
+// Where the craft is pressed into the ground, and which way the ground faces there.
+data Touch { contact: Vector, normal: Vector }
+
+fn Craft.touch(self, mountain: Mountain) -> Touch? {
   // The camera flies a whole hop for every frame, and most of that is well clear of the ground.
   if @height() > mountain.highest_near(@position.x) + radius { return none }
 
   contact = mountain.nearest_ground(@position)
   gap = (@position - contact).length()
   if gap >= radius { return none }
-  normal = (@position - contact) / gap
+  Touch { contact, normal: (@position - contact) / gap }
+}
+
+fn Craft.meet_ground(edit self, mountain: Mountain) -> Event? {
+  Touch { contact, normal } = try @touch(mountain)
   @position = contact + normal * radius
   impact = -@velocity.dot(normal)
   if impact <= 0.0 { return none }

@@ -1,6 +1,8 @@
+import random { Rng }
 import ./camp { Camp }
 import ./kit { without }
-import ./part { Part }
+import ./mountain { Seed }
+import ./part { Part, removable_parts }
 
 const spinning = Controls { spins: true }
 
@@ -42,6 +44,64 @@ test "lift comes from the air where the craft is now, and not from the ground be
   for miles in 1..=13 {
     craft = aloft(:base, 30.0 * F64(miles), Vector {})
     expect (measured_lift(craft) / (3600.0 * (-F64(miles) / 6.9).exp())).is_near(1.0, 0.01)
+  }
+}
+
+fn between(edit rng: Rng, low: F64, high: F64) -> F64 { low + (high - low) * rng.float() }
+fn any_parts(edit rng: Rng) -> List<Part> { removable_parts.filter(_ => rng.below(2) == 0) }
+
+// These don't ask the kit for its mass, or the game for its air.
+fn mass_without(missing: [Part]) -> F64 { F64(1800 - missing.sum(part => part.grams)) }
+fn real_air(craft: Craft) -> F64 { (-(craft.position.y - 1.3) / 30.0 / 6.9).exp() }
+
+test "over any slope and at any height, each tick of a flight gets the lift of the air there" (
+  seed: Seed,
+) {
+  mountain = Mountain(seed)
+  (back, front) = mountain.bounds()
+  var rng = random.new(seed)
+  for _ in 0..10 {
+    missing = any_parts(edit rng)
+    var craft =
+      Craft.parked(kit_without(missing), mountain, between(edit rng, back + 20.0, front - 20.0))
+    craft.stance = :flying
+    craft.position.y = between(edit rng, mountain.ground_at(craft.position.x + 20.0) + 20.0, 450.0)
+    craft.velocity = Vector { x: between(edit rng, -5.0, 5.0), y: between(edit rng, -5.0, 15.0) }
+    controls = Controls { spins: true, steering: Steering.all[rng.below(3)] }
+    wind = between(edit rng, -6.4, 6.4)
+    for _ in 0..120 {
+      before = copy craft
+      _ = craft.tick(mountain, controls, wind)
+
+      // This is all that the air does to the craft, so it's as near as the air is to Mars's.
+      felt = (craft.velocity - before.velocity) * 120.0 + Vector { y: 7.0 }
+      lift = Vector { x: craft.tilt.sin(), y: craft.tilt.cos() }
+        * (7.0 * 3600.0 * craft.spin * craft.spin)
+      drag = (Vector { x: wind } - before.velocity) * (0.34 * 1800.0)
+      scale = real_air(before) / mass_without(missing)
+      expect (felt - (lift + drag) * scale).length()
+        <= 0.01 * (lift.length() + drag.length()) * scale
+    }
+  }
+}
+
+test "on any ledge, the craft flies if the air there lifts 115% of it, and otherwise hops" (
+  seed: Seed,
+) {
+  mountain = Mountain(seed)
+  var rng = random.new(seed)
+  for _ in 0..20 {
+    missing = any_parts(edit rng)
+    var craft =
+      Craft.parked(kit_without(missing), mountain, between(edit rng, 30.0, mountain.bounds().1))
+    lift_per_weight = 3600.0 * real_air(craft) / mass_without(missing)
+    var event: Event? = none
+    for _ in 0..120 {
+      if event is none { event = craft.tick(mountain, spinning, 0.0) }
+    }
+
+    if lift_per_weight > 1.16 { expect event == :took_off }
+    if lift_per_weight < 1.14 { expect event == :hopped }
   }
 }
 

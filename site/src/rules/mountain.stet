@@ -28,6 +28,9 @@ pub fn Mountain.new(seed: Seed) -> Mountain {
 
 // The height above base camp of a point whose y is this.
 pub fn feet_at(y: F64) -> Feet {
+  // It's the nearest foot, at 176 feet to a unit.
+  claim if 0.0 <= y <= 480.0 { (F64(result) - 176.0 * y).abs() <= 0.5001 }
+
   (y / units_per_mile * F64(feet_per_mile)).round().to_int_clamped(0, 16 * feet_per_mile)
 }
 

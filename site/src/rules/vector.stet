@@ -7,3 +7,6 @@ pub fn Vector.dot(self, other: Vector) -> F64 { @x * other.x + @y * other.y }
 
 // A vector of length one, which leans this many radians to the right of straight up.
 pub fn upward(tilt: F64) -> Vector { Vector { x: tilt.sin(), y: tilt.cos() } }
+
+// This is true of any real angle, but the prover knows nothing about cosines.
+pub spec fn is_angle(tilt: F64) -> Bool { -1.0 <= tilt.cos() <= 1.0 }
