@@ -70,6 +70,30 @@ pub fn Craft.tick(edit self, mountain: Mountain, controls: Controls, wind: F64) 
   spec moved = drifted(old self, mountain, controls, wind)
   claim if old @stance == :flying and moved.touch(mountain) is none { identical(self, moved) }
 
+  // It's wrecked just when it meets the ground faster than the parts that it has now can bear.
+  claim if old @stance == :flying {
+    (@stance is :wrecked(_)) == (crash_of(moved, mountain) is not none)
+  }
+
+  claim if old @stance == :flying and crash_of(moved, mountain) is some(crash) {
+    @stance == :wrecked(crash)
+  }
+
+  // It only comes to rest on ground that's level enough to stand on.
+  claim if result == :landed {
+    moved.touch(mountain) is some(touch) and not touch.is_cliff()
+  }
+
+  // Each change of stance is reported, and a wreck stays just as it is.
+  claim (result == :landed) == (old @stance == :flying and @stance == :resting)
+  claim (result == :crashed) == (old @stance is not :wrecked(_) and @stance is :wrecked(_))
+  claim (result is some(:took_off | :hopped)) == (old @stance == :resting and @stance != :resting)
+  claim if old @stance == :resting {
+    @stance is not :wrecked(_) and identical(@position, old @position)
+  }
+
+  claim if old @stance is :wrecked(_) { identical(self, old self) }
+
   match @stance {
     :resting => @rest(mountain, controls)
     :flying => @fly(mountain, controls, wind)
@@ -234,6 +258,8 @@ fn Craft.steer(edit self, steering: Steering, wind: F64) {
 // Where the craft is pressed into the ground, and which way the ground faces there.
 data Touch { contact: Vector, normal: Vector }
 
+fn Touch.is_cliff(self) -> Bool { @normal.y < cliff_normal }
+
 fn Craft.touch(self, mountain: Mountain) -> Touch? {
   // The camera flies a whole hop for every frame, and most of that is well clear of the ground.
   if @height() > mountain.highest_near(@position.x) + radius { return none }
@@ -245,12 +271,13 @@ fn Craft.touch(self, mountain: Mountain) -> Touch? {
 }
 
 fn Craft.meet_ground(edit self, mountain: Mountain) -> Event? {
-  Touch { contact, normal } = try @touch(mountain)
-  @position = contact + normal * radius
+  touch = try @touch(mountain)
+  normal = touch.normal
+  @position = touch.contact + normal * radius
   impact = -@velocity.dot(normal)
   if impact <= 0.0 { return none }
 
-  is_cliff = normal.y < cliff_normal
+  is_cliff = touch.is_cliff()
   if impact > if is_cliff { @kit.safe_bump_speed() } else { @kit.safe_landing_speed() } {
     @stance = :wrecked(if is_cliff { :hit_cliff } else { :hard_landing })
     @halt()
@@ -260,6 +287,23 @@ fn Craft.meet_ground(edit self, mountain: Mountain) -> Event? {
   @velocity += normal * (impact * if is_cliff { 1.25 } else { 1.0 })
   if not is_cliff { @skid(impact) }
   if @stance == :resting { :landed } else if impact > 1.0 { :bumped(impact) } else { none }
+}
+
+// The two safe speeds, which go by how fast the craft is moving into the ground, and not along it.
+spec fn crash_of(craft: Craft, mountain: Mountain) -> Crash? {
+  touch = try craft.touch(mountain)
+  impact = -(craft.velocity.x * touch.normal.x + craft.velocity.y * touch.normal.y)
+  if touch.normal.y < 0.85 {
+    return if impact > (if craft.kit.has(:cage) { 14.0 } else { 7.0 }) { :hit_cliff } else { none }
+  }
+
+  safe_speed = match (craft.kit.has(:rear_leg), craft.kit.has(:front_leg)) {
+    (true, true) => 12.0
+    (false, false) => 8.0
+    else => 10.0
+  }
+
+  if impact > safe_speed { :hard_landing } else { none }
 }
 
 // The harder the craft is pressed to the ground, the sooner it stops sliding.

@@ -175,6 +175,63 @@ test "the roll cage survives a cliff that wrecks a bare craft" {
   }
 }
 
+// The way that the ground faces where the craft is touching it, by a plain search. It's none in a
+// corner, where that could be either of two ways.
+fn facing(craft: Craft, mountain: Mountain) -> Vector? {
+  spots = spots_around(mountain, craft.position.x, 0.01)
+  rough = try spots.min_by(spot => (craft.position - spot).length())
+  touched = spots.filter(spot => (craft.position - spot).length() < 1.302)
+  if touched.any(spot => (spot - rough).length() > 0.15) { return none }
+  nearest =
+    try spots_around(mountain, rough.x, 0.0001).min_by(spot => (craft.position - spot).length())
+  (craft.position - nearest) / (craft.position - nearest).length()
+}
+
+fn spots_around(mountain: Mountain, x: F64, spacing: F64) -> List<Vector> {
+  List.filled_by(281, step => mountain.surface(x + F64(step - 140) * spacing))
+}
+
+test "thrown at any slope, the craft is wrecked just when it's too fast for its legs or its cage" (
+  seed: Seed,
+) {
+  mountain = Mountain(seed)
+  var rng = random.new(seed)
+  for _ in 0..30 {
+    missing = any_parts(edit rng)
+    x = between(edit rng, 60.0, mountain.bounds().1 - 30.0)
+    var craft = Craft.parked(kit_without(missing), mountain, x)
+    craft.stance = :flying
+    craft.position.y = mountain.ground_at(x + 2.0) + 2.5
+    craft.velocity = Vector { x: between(edit rng, -4.0, 18.0), y: between(edit rng, -14.0, 0.0) }
+    legs = 2 - missing.count(part => part is :rear_leg | :front_leg)
+    while craft.stance == :flying {
+      velocity = copy craft.velocity
+      event = craft.tick(mountain, Controls {}, 0.0) else continue
+      normal = facing(craft, mountain) else continue
+      degrees = normal.y.acos().to_degrees()
+      if 30.0 < degrees < 34.0 { continue }
+
+      // The speed was read a tick early, so one that's close to the limit could go either way.
+      is_cliff = degrees > 32.0
+      limit = if not is_cliff {
+        8.0 + 2.0 * F64(legs)
+      } else if missing.has(:cage) {
+        7.0
+      } else {
+        14.0
+      }
+
+      excess = -velocity.dot(normal) - limit
+      if excess < -0.4 { expect event != :crashed }
+      if excess > 0.4 {
+        expect craft.stance == :wrecked(if is_cliff { :hit_cliff } else { :hard_landing })
+      }
+
+      if is_cliff { expect event != :landed }
+    }
+  }
+}
+
 test "the height gauge brakes a fall that wrecks a craft without one" {
   var gauged = aloft(:base, 40.0, Vector {}), blind = aloft(:base, 40.0, Vector {}, [:gauge])
   expect run(edit gauged, 10.0) == [:landed]
