@@ -1,5 +1,5 @@
 // The helicopter in motion: spinning up, flying, hopping, landing and resting.
-import ./air { lift_grams }
+import ./air { Feet, lift_grams }
 import ./kit { Kit }
 import ./mountain { Mountain, feet_at }
 import ./physics { tick_seconds }
@@ -26,6 +26,7 @@ pub type Crash = hard_landing | hit_cliff
 pub type Stance = resting | flying | wrecked(Crash)
 pub type Event = took_off | hopped | bumped(speed: F64) | landed | crashed
 
+pub type Tilt = F64 where -most_flying_tilt <= it <= most_flying_tilt
 pub type Fraction = F64 where 0.0 <= it <= 1.0
 
 pub data Craft {
@@ -33,7 +34,7 @@ pub data Craft {
   position: Vector,
   velocity: Vector = Vector {},
   stance: Stance = :resting,
-  tilt: F64 = 0.0,
+  tilt: Tilt = 0.0,
   spin: Fraction = 0.0,
   crouch: Fraction = 0.0,
   // Holding the rotors on to soften a landing mustn't start another hop, so that needs a new press.
@@ -50,6 +51,13 @@ pub fn Craft.parked(take kit: Kit, mountain: Mountain, x: F64) -> Craft {
 pub fn Craft.height(self) -> F64 { @position.y - radius }
 pub fn Craft.feet(self) -> Vector { Vector { x: @position.x, y: @height() } }
 
+pub fn Craft.gauge_reading(self) -> Feet? {
+  claim (result is none) == not @kit.has(:gauge)
+  claim if result is some(feet) { feet == feet_at(@position.y - radius) }
+
+  if @kit.has(:gauge) { feet_at(@height()) } else { none }
+}
+
 pub fn Craft.can_fly(self) -> Bool { physics.can_fly(@kit.grams, @height()) }
 pub fn Craft.is_in_sun(self, mountain: Mountain) -> Bool { mountain.is_sunny(@position) }
 
@@ -60,6 +68,31 @@ pub fn Craft.tick(edit self, mountain: Mountain, controls: Controls, wind: F64) 
 
   // Charge only comes from resting in sunlight.
   claim if @kit.charge > old @kit.charge { old @stance == :resting and old @is_in_sun(mountain) }
+
+  // An idle craft in the sun does charge, and a third as fast without its wing.
+  spec sunlight = if old @kit.has(:solar_wing) { 270 } else { 90 }
+  claim @kit.charge <= old @kit.charge + sunlight
+  claim if old @stance == :resting
+      and @stance == :resting
+      and old @is_in_sun(mountain)
+      and not controls.spins {
+    @kit.charge == min(old @kit.charge + sunlight, @kit.capacity())
+  }
+
+  // Without the gauge, the rotors never run unless the player runs them.
+  claim if not controls.spins and not @kit.has(:gauge) {
+    @spin <= old @spin and @kit.charge >= old @kit.charge
+  }
+
+  // With the stabilizer the craft levels itself in any wind. Without it, only the wind turns it.
+  claim if controls.steering == :straight and old @stance == :flying {
+    is_left_to_itself(@kit, old @tilt, @tilt, wind)
+  }
+
+  // The same goes for spinning up on the ground, where the wind can't turn it.
+  claim if controls.steering == :straight and old @stance == :resting and controls.spins {
+    is_left_to_itself(@kit, old @tilt, @tilt, 0.0)
+  }
 
   // It takes off only where its lift is at least 115% of its weight, and hops only where it isn't.
   spec has_lift_to_spare = lift_at_feet(old self) * 100 >= old @kit.grams * 115
@@ -153,6 +186,10 @@ fn Craft.leave_ground(edit self, speed: F64) {
 // On the ground the craft leans as it's steered. Otherwise it straightens up as it spins, and sags
 // toward a missing leg when it's idle.
 fn Craft.lean(edit self, mountain: Mountain, controls: Controls) {
+  claim if controls.steering == :straight and controls.spins {
+    is_left_to_itself(@kit, old @tilt, @tilt, 0.0)
+  }
+
   if controls.steering != :straight {
     @tilt = approach(@tilt, controls.steering.sign() * most_resting_tilt, 0.7)
   } else if not controls.spins {
@@ -244,7 +281,8 @@ pub fn Craft.is_braking(self, mountain: Mountain) -> Bool {
 
 // Without its stabilizer, the craft stays at whatever tilt it was left at, and gusts rock it.
 fn Craft.steer(edit self, steering: Steering, wind: F64) {
-  claim identical(@kit, old @kit)
+  claim identical(self, Craft { ..old self, tilt: @tilt })
+  claim if steering == :straight { is_left_to_itself(@kit, old @tilt, @tilt, wind) }
 
   if steering != :straight {
     @tilt = approach(@tilt, steering.sign() * most_flying_tilt, 1.8)
@@ -252,6 +290,17 @@ fn Craft.steer(edit self, steering: Steering, wind: F64) {
     @tilt = approach(@tilt, 0.0, 1.8)
   } else {
     @tilt = (@tilt + 0.03 * wind * tick_seconds).clamp(-most_flying_tilt, most_flying_tilt)
+  }
+}
+
+// How the tilt may change in a tick when nobody is steering.
+spec fn is_left_to_itself(kit: Kit, before: Tilt, after: Tilt, wind: F64) -> Bool {
+  opaque
+
+  if kit.has(:stabilizer) {
+    after == 0.0 or 0.0 < after <= before - 0.004 or before + 0.004 <= after < 0.0
+  } else {
+    after == before or (after > before and wind > 0.0) or (after < before and wind < 0.0)
   }
 }
 

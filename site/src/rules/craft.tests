@@ -245,3 +245,22 @@ test "the stabilizer levels the craft, which otherwise stays tilted" {
   _ = run(edit steady, 0.5) + run(edit loose, 0.5)
   expect steady.tilt == 0.0 and loose.tilt == 0.55
 }
+
+test "a gust only rocks a craft that has no stabilizer" {
+  mountain = Mountain(1)
+  var steady = aloft(:base, 50.0, Vector {}), loose = aloft(:base, 50.0, Vector {}, [:stabilizer])
+  for tick in 1..=120 {
+    _ = steady.tick(mountain, Controls {}, 6.0)
+    _ = loose.tick(mountain, Controls {}, 6.0)
+    expect steady.tilt == 0.0 and loose.tilt.is_near(0.18 * F64(tick) / 120.0, 1e-9)
+  }
+}
+
+test "only the stabilizer takes a lean out while the spring is wound" {
+  var steady = parked(:frost), loose = parked(:frost, [:stabilizer])
+  right = Controls { steering: :right }
+  _ = run(edit steady, 0.5, right) + run(edit loose, 0.5, right)
+  _ = run(edit steady, 0.65, spinning) + run(edit loose, 0.65, spinning)
+  expect (steady.stance, steady.tilt) == (:resting, 0.0)
+    and (loose.stance, loose.tilt) == (:resting, 0.32)
+}

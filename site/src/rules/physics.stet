@@ -44,7 +44,9 @@ pub fn takeoff_speed(grams: Int, y: F64) -> F64 {
 // The push of the rotors, which goes by the square of their spin, together with gravity.
 pub fn thrust(grams: Int, y: F64, tilt: F64, spin: F64) -> Vector {
   // However they're spun or tilted, they can't raise more than the air there will bear.
-  claim if lift_grams(feet_at(y)) < grams <= launch_grams and 0.0 <= spin <= 1.0 and is_angle(tilt) {
+  claim if lift_grams(feet_at(y)) < grams <= launch_grams
+      and 0.0 <= spin <= 1.0
+      and is_angle(tilt) {
     result.y < 0.0
   }
 

@@ -11,14 +11,17 @@ const lift_scale = 3600
 
 pub view Instruments() {
   live craft = game.climb.craft
-  live miles = F64(feet_at(@craft.height())) / F64(feet_per_mile)
 
   <section class="instruments glass" aria-label="Instruments">
     <div class="headline">
-      <p class="height" class.is-gone={not @craft.kit.has(:gauge)}>
+      <p class="height" class.is-gone={@craft.gauge_reading() is none}>
         <span class="eyebrow">"Height "</span>
         <strong>
-          if @craft.kit.has(:gauge) { "{@miles.to_fixed(2)} mi" } else { "No gauge" }
+          if @craft.gauge_reading() is some(feet) {
+            "{(F64(feet) / F64(feet_per_mile)).to_fixed(2)} mi"
+          } else {
+            "No gauge"
+          }
         </strong>
       </p>
       <p class="air">
