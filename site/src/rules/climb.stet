@@ -59,7 +59,16 @@ pub fn Climb.wind(self) -> F64 {
 }
 
 pub fn Climb.tick(edit self, controls: Controls) -> Event? {
+  claim terminates
   claim identical(@craft.kit.pieces, old @craft.kit.pieces)
+
+  // The craft makes one tick, so all that `Craft.tick` claims is true of the game.
+  claim identical(@mountain, old @mountain)
+  claim if old @is_finished() or old @craft.stance is :wrecked(_) {
+    identical(self, old self) and result is none
+  } else {
+    identical((@craft, result), ticked(old @craft, @mountain, controls, old @wind()))
+  }
 
   // The checkpoint is either left alone, or it holds just what the craft has now.
   claim identical(@latest, old @latest) or identical(@latest.kit, @craft.kit)
@@ -78,6 +87,12 @@ pub fn Climb.tick(edit self, controls: Controls) -> Event? {
       or (@latest.camp == camp and identical(@latest.kit, @craft.kit))
   }
 
+  // Nothing else saves one, and it's saved at the camp where the craft is.
+  claim identical(@latest, old @latest)
+    or (result is some(:landed | :took_off | :hopped)
+      and identical(@latest.x, @craft.position.x)
+      and @mountain.camp_at(@latest.x) == @latest.camp)
+
   // A crash is never saved, and falling back to a lower camp doesn't cost a higher checkpoint.
   claim if @craft.stance is :wrecked(_) { identical(@latest, old @latest) }
   claim Int(@latest.camp) >= Int(old @latest.camp)
@@ -93,6 +108,12 @@ pub fn Climb.tick(edit self, controls: Controls) -> Event? {
   // camp.
   if event is some(:landed | :took_off | :hopped) { @save_if_at_camp() }
   event
+}
+
+// A claim can't edit a craft, so it calls this.
+fn ticked(take craft: Craft, mountain: Mountain, controls: Controls, wind: F64) -> (Craft, Event?) {
+  event = craft.tick(mountain, controls, wind)
+  (craft, event)
 }
 
 fn Climb.extend_route(edit self, is_turning_point: Bool = false) {
@@ -117,19 +138,26 @@ fn Climb.save_if_at_camp(edit self) {
 
 // Leaves a part on the ground where the craft stands. Returns false if that can't be done now.
 pub fn Climb.discard(edit self, part: Part) -> Bool {
-  claim result == (old @is_at_stop() and part.is_removable and old @craft.kit.has(part))
+  spec is_at_stop = old @craft.stance == :resting and old @latest.camp != :summit
+  claim result == (is_at_stop and part.is_removable and old @craft.kit.has(part))
   claim if not result { identical(self, old self) }
   claim if result {
     identical(@craft.kit.pieces, old @craft.kit.pieces + [Piece { part, x: @craft.position.x }])
   }
 
-  claim identical(@latest, old @latest) and identical(@earlier, old @earlier)
+  // Only the kit changes, and it gains no charge.
+  claim identical(self, Climb { ..old self, craft: Craft { ..old @craft, kit: @craft.kit } })
+  claim @craft.kit.charge == min(old @craft.kit.charge, @craft.kit.capacity())
 
   @is_at_stop() and @craft.kit.discard(part, @craft.position.x)
 }
 
 // Eases off the hop spring without hopping.
-pub fn Climb.unwind(edit self) { @craft.crouch = 0.0 }
+pub fn Climb.unwind(edit self) {
+  claim identical(self, Climb { ..old self, craft: Craft { ..old @craft, crouch: 0.0 } })
+
+  @craft.crouch = 0.0
+}
 
 // Goes back to the latest checkpoint. The clock isn't turned back.
 pub fn Climb.restore(edit self) {

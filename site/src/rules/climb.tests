@@ -63,6 +63,22 @@ test "landing on the summit ends the climb" {
   expect climb.is_finished() and not climb.discard(:radio) and climb == finished
 }
 
+test "there are gusts on the way to Karzok Crater, and none from there up" (
+  seed: Seed,
+  ticks: u16,
+) {
+  var climb = Climb(seed)
+  climb.ticks = ticks
+  karzok = climb.mountain.flag(:karzok).x
+  for step in -7..300 {
+    climb.craft.position.x = karzok + F64(step)
+    expect climb.wind() == 0.0
+  }
+
+  climb.craft.position.x = karzok - 8.0
+  expect climb.wind() != 0.0
+}
+
 test "the route tells a hop from a flight" {
   var climb = Climb(1)
   run(edit climb, 1, spinning)

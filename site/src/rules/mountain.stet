@@ -18,6 +18,7 @@ pub type Seed = Int where 1 <= it <= 99_999, "Choose a number from 1 to 99999."
 
 // `ground` and `shade` have a height for each whole x. All that's below `shade` is in shadow.
 pub type Mountain { pub readonly seed: Seed, ground: List<F64>, shade: List<F64>, camps: List<F64> }
+  claim @ground.size > 60 and @shade.size == @ground.size and @camps.size == Camp.all.size
 
 pub fn Mountain.new(seed: Seed) -> Mountain {
   (ground, camps) = terrain.build(seed)
@@ -50,6 +51,11 @@ pub fn Mountain.is_sunny(self, point: Vector) -> Bool { point.y >= @shade_at(poi
 pub fn Mountain.flag(self, camp: Camp) -> Vector { @surface(@camps[Int(camp)]) }
 
 pub fn Mountain.camp_at(self, x: F64) -> Camp? {
+  claim if result is some(camp) { (@camps[Int(camp)] - x).abs() <= 7.0 }
+  claim if result is none {
+    every camp: Camp { not ((@camps[Int(camp)] - x).abs() <= 7.0) }
+  }
+
   Camp.all.first_where(camp => (@flag(camp).x - x).abs() <= camp_reach)
 }
 

@@ -6,6 +6,8 @@ import ./mountain { camp_reach, sun_slope, units_per_mile }
 
 // Returns the ground's height at each whole x, and the x of each camp.
 pub fn build(seed: Int) -> (List<F64>, List<F64>) {
+  claim result.0.size > 60 and result.1.size == Camp.all.size
+
   var rng = random.new(seed), ground: List<F64> = [0.0], camps = List<F64>()
   add_level(edit ground, 60)
   for camp in Camp.all {
