@@ -42,6 +42,12 @@ test "a damaged save or a bad link still leaves a game to start" {
   expect tab.is_enabled("Start the climb")
 }
 
+test "a save that has lost part of its route isn't offered" {
+  var logbook = logbook_at(checkpoint(:lava))
+  logbook.latest.route_size = 1
+  expect open_with(logbook).is_enabled("Start the climb")
+}
+
 test "a save that drops the craft through the mountain doesn't freeze the page" {
   tab = resume_at(checkpoint(:pangboche, offset: 5000.0))
   hold(tab, "up", 1s)

@@ -22,6 +22,7 @@ live saved = storage.slot("thin-air-ascent", Saved {})
 
 // The climb to offer on the title screen. One that hasn't got past base camp isn't worth offering.
 pub live saved_climb: Logbook? = if @saved.value.logbook is some(logbook)
+    and logbook.is_sound()
     and logbook.latest.camp != :base {
   logbook
 } else {

@@ -26,6 +26,17 @@ pub data Logbook is Json {
   crashes: Size,
 }
 
+// Only a damaged logbook isn't sound.
+pub fn Logbook.is_sound(self) -> Bool {
+  @latest.route_size <= @route.size and are_in_route_order(@earlier, @latest)
+}
+
+// Each checkpoint was saved at least as far along the route as the one before it.
+fn are_in_route_order(earlier: [Checkpoint], latest: Checkpoint) -> Bool {
+  earlier.is_sorted_by(saved => saved.route_size)
+    and earlier.all(saved => saved.route_size <= latest.route_size)
+}
+
 pub type Climb {
   pub readonly mountain: Mountain,
   pub readonly craft: Craft,
@@ -37,8 +48,12 @@ pub type Climb {
   // Whether the craft last left the ground by a hop.
   pub readonly is_hopping: Bool = false,
 }
+  // The route still has all that any checkpoint remembers of it.
+  claim @latest.route_size <= @route.size and are_in_route_order(@earlier, @latest)
 
 pub fn Climb.new(seed: Seed) -> Climb {
+  claim result.route.is_empty() and result.craft.kit.pieces.is_empty()
+
   mountain = Mountain(seed)
   start = Checkpoint { camp: :base, kit: Kit(), x: mountain.flag(:base).x, route_size: 0 }
   Climb { craft: Craft.parked(start.kit, mountain, start.x), mountain, latest: start }
@@ -84,7 +99,9 @@ pub fn Climb.tick(edit self, controls: Controls) -> Event? {
   claim if result is some(:landed | :took_off | :hopped)
       and @mountain.camp_at(@craft.position.x) is some(camp) {
     Int(camp) < Int(old @latest.camp)
-      or (@latest.camp == camp and identical(@latest.kit, @craft.kit))
+      or (@latest.camp == camp
+        and identical(@latest.kit, @craft.kit)
+        and @latest.route_size == @route.size)
   }
 
   // Nothing else saves one, and it's saved at the camp where the craft is.
@@ -96,6 +113,16 @@ pub fn Climb.tick(edit self, controls: Controls) -> Event? {
   // A crash is never saved, and falling back to a lower camp doesn't cost a higher checkpoint.
   claim if @craft.stance is :wrecked(_) { identical(@latest, old @latest) }
   claim Int(@latest.camp) >= Int(old @latest.camp)
+
+  // The route only ever gains the place where the craft is, and does at every takeoff, hop, bump,
+  // landing and crash.
+  claim identical(@route, old @route + [@here()])
+    or (identical(@route, old @route) and result is none)
+  claim @is_hopping == (result == :hopped or (old @is_hopping and result != :took_off))
+
+  // The craft never gets far from the end of its route, and a checkpoint remembers all of it.
+  claim old @is_finished() or old @craft.stance is :wrecked(_) or @is_at_end_of_route()
+  claim identical(@latest, old @latest) or @latest.route_size == @route.size
 
   if @is_finished() or @craft.stance is :wrecked(_) { return none }
   event = @craft.tick(@mountain, controls, @wind())
@@ -114,6 +141,20 @@ pub fn Climb.tick(edit self, controls: Controls) -> Event? {
 fn ticked(take craft: Craft, mountain: Mountain, controls: Controls, wind: F64) -> (Craft, Event?) {
   event = craft.tick(mountain, controls, wind)
   (craft, event)
+}
+
+spec fn Climb.here(self) -> Waypoint {
+  Waypoint {
+    x: @craft.position.x.round_to(1),
+    y: @craft.position.y.round_to(1),
+    is_hop: @is_hopping,
+  }
+}
+
+spec fn Climb.is_at_end_of_route(self) -> Bool {
+  last = @route.last() else return false
+  is_far = (@craft.position - Vector { x: last.x, y: last.y }).length() >= 1.5
+  identical(last, @here()) or not is_far
 }
 
 fn Climb.extend_route(edit self, is_turning_point: Bool = false) {
@@ -164,6 +205,10 @@ pub fn Climb.restore(edit self) {
   claim identical(@craft.kit, old @latest.kit) and @craft.stance == :resting
   claim identical(@latest, old @latest) and identical(@earlier, old @earlier)
 
+  // It's back where it was saved, and what it has flown since is rubbed out.
+  claim (@craft.position.x == @latest.x or @latest.x.is_nan())
+    and identical(@route, (old @route)[..@latest.route_size])
+
   @craft = Craft.parked(@latest.kit, @mountain, @latest.x)
   @route.truncate(@latest.route_size)
 }
@@ -173,6 +218,8 @@ pub fn Climb.go_back_to(edit self, index: Size) {
   require index <= @earlier.size
   claim identical(@craft.kit, (old @checkpoints())[index].kit)
   claim identical(@checkpoints(), (old @checkpoints())[..index + 1])
+  claim (@craft.position.x == @latest.x or @latest.x.is_nan())
+    and identical(@route, (old @route)[..@latest.route_size])
 
   if index < @earlier.size {
     @latest = @earlier[index]
@@ -184,8 +231,10 @@ pub fn Climb.go_back_to(edit self, index: Size) {
 
 pub fn Climb.logbook(self) -> Logbook {
   claim identical(result.latest, @latest) and identical(result.earlier, @earlier)
+  claim identical(result.route, @route[..@latest.route_size]) and result.seed == @mountain.seed
+  claim result.is_sound()
 
-  route = @route[..min(@latest.route_size, @route.size)]
+  route = @route[..@latest.route_size]
   Logbook {
     seed: @mountain.seed,
     earlier: @earlier,
@@ -198,9 +247,11 @@ pub fn Climb.logbook(self) -> Logbook {
 
 // Carries on from a logbook's latest checkpoint.
 pub fn Climb.resume(take logbook: Logbook) -> Climb {
+  require logbook.is_sound()
   claim identical(result.craft.kit, old logbook.latest.kit)
   claim identical(result.latest, old logbook.latest)
     and identical(result.earlier, old logbook.earlier)
+  claim identical(result.route, old logbook.route) and result.mountain.seed == old logbook.seed
 
   Logbook { seed, earlier, latest, route, ticks, crashes } = take logbook
   mountain = Mountain(seed)

@@ -98,6 +98,60 @@ test "a crash is counted once, and the clock stops until the craft is restored" 
   expect climb.crashes == 1 and 5 <= climb.seconds() <= 9
 }
 
+test "resting adds nothing to the route" {
+  var climb = Climb(1)
+  run(edit climb, 60)
+  expect climb.route == [Waypoint { x: climb.latest.x, y: 1.3 }]
+}
+
+type Step = hold(Controls, tenths: u8) | next_camp | go_back(u8) | reload
+
+fn is_beside(point: Waypoint, position: Vector, distance: F64) -> Bool {
+  (Vector { x: point.x, y: point.y } - position).length() <= distance
+}
+
+// `saved` has a copy of the whole route for each checkpoint.
+test "the route follows the craft, and going back to a camp gives the route that led there" (
+  seed: Seed,
+  steps: List<Step>,
+) {
+  var climb = Climb(seed), saved: List<List<Waypoint>> = [[]]
+  for step in steps {
+    match step {
+      :hold(controls, tenths) => for _ in 0..Int(tenths) * 3 {
+        if climb.is_finished() or climb.craft.stance is :wrecked(_) { break }
+        (size, before) = (climb.route.size, copy climb.latest)
+        _ = climb.tick(controls)
+
+        // A point is rounded to a tenth each way.
+        end = climb.route.last() else panic("there's no route")
+        expect is_beside(
+          end,
+          climb.craft.position,
+          if climb.route.size > size { 0.071 } else { 1.5 },
+        )
+        if climb.latest.camp != before.camp { saved.push([]) }
+        if climb.latest != before { saved[saved.size - 1] = climb.route }
+      }
+      :next_camp => if climb.is_at_stop() and climb.latest.camp.next() is some(camp) {
+        land_at_camp(edit climb, camp)
+        saved.push(climb.route)
+      }
+      :go_back(choice) => {
+        index = Int(choice) % saved.size
+        climb.go_back_to(index)
+        saved.truncate(index + 1)
+        expect climb.route == saved[index]
+        if climb.route.last() is some(end) { expect is_beside(end, climb.craft.position, 0.1) }
+      }
+      :reload => {
+        climb = Climb.resume(json.decode<Logbook>(json.encode(climb.logbook())))
+        expect climb.route == saved.last()
+      }
+    }
+  }
+}
+
 type Move = hold(Controls, tenths: u8) | leave(Part) | drop_in(Camp) | restore | reload
 
 test "whatever a player does, the craft stays above ground and a checkpoint keeps its kit" (
