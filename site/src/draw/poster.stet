@@ -1,7 +1,7 @@
 // Draws the summit picture: the whole mountain, the route up it, and every piece that was left.
 import browser
 import ../rules/camp { Camp }
-import ../rules/climb { Climb }
+import ../rules/climb { Climb, Waypoint }
 import ../rules/craft
 import ../rules/kit { Piece }
 import ../rules/mountain { Mountain, units_per_mile }
@@ -30,11 +30,27 @@ const piece_color = "#ffc247"
 const faded = "#e2cbbd"
 
 pub fn draw(pen: Pen, climb: Climb) {
+  // Every piece is called out once.
+  claim callout.calls.size == climb.craft.kit.pieces.size
+  claim before callout(_, _, piece, _) {
+    identical(report.pieces_uphill(climb).get(callout.calls.size), some(piece))
+  }
+
+  // Every leg of the route is drawn once, in order.
+  claim route_leg.calls.size == max(climb.route.size - 1, 0)
+  claim before route_leg(_, _, from, to) {
+    route_leg.calls.size + 1 < climb.route.size
+      and identical(from, climb.route[route_leg.calls.size])
+      and identical(to, climb.route[route_leg.calls.size + 1])
+  }
+
   backdrop(pen, climb.mountain)
   volcano(pen, climb.mountain)
   route(pen, climb)
   pieces = report.pieces_uphill(climb)
   for index, piece in pieces {
+    invariant callout.calls.size == index
+
     callout(pen, climb, piece, width / 2.0 + card_pitch * (F64(index) - F64(pieces.size - 1) / 2.0))
   }
 
@@ -100,11 +116,16 @@ fn volcano(pen: Pen, mountain: Mountain) {
 }
 
 fn route(pen: Pen, climb: Climb) {
-  points = climb.route.map(point => place(climb.mountain, Vector { x: point.x, y: point.y }))
-  for index in 1..points.size {
-    color = if climb.route[index].is_hop { hop_color } else { flight_color }
-    line(pen, color, 2.5, points[index - 1..index + 1])
+  for index in 1..climb.route.size {
+    invariant route_leg.calls.size == index - 1
+
+    route_leg(pen, climb.mountain, climb.route[index - 1], climb.route[index])
   }
+}
+
+fn route_leg(pen: Pen, mountain: Mountain, from: Waypoint, to: Waypoint) {
+  ends = [from, to].map(point => place(mountain, Vector { x: point.x, y: point.y }))
+  line(pen, if to.is_hop { hop_color } else { flight_color }, 2.5, ends)
 }
 
 // A piece is marked where it lies, and a thread leads from there to its card.

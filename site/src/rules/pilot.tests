@@ -1,6 +1,7 @@
 // A stand-in for a player, who has only the same three keys. At each stop it tries some random
 // maneuvers on copies of the climb, and then flies the one that got furthest.
 import random { Rng }
+import ./camp { Camp }
 import ./climb { Climb }
 import ./craft { Controls, Steering }
 import ./outlook
@@ -55,11 +56,11 @@ fn best_move(climb: Climb, edit rng: Rng) -> Climb? {
   best
 }
 
-// Climbs until it reaches the summit or gives up. It leaves the next of `spares` whenever the craft
+// Climbs until it reaches `goal` or gives up. It leaves the next of `spares` whenever the craft
 // is over the limit that the game advises.
-pub fn climb_mountain(edit climb: Climb, spares: [Part]) {
+pub fn climb_mountain(edit climb: Climb, spares: [Part], goal: Camp = :summit) {
   var rng = random.new(1), moves_without_gain = 0
-  while not climb.is_finished() and moves_without_gain < 8 {
+  while Int(climb.latest.camp) < Int(goal) and moves_without_gain < 8 {
     for part in spares {
       if climb.craft.kit.grams > outlook.weight_limit(climb.goal(), climb.craft.kit.capacity()) {
         _ = climb.discard(part)

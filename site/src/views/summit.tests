@@ -1,11 +1,17 @@
 import test_tabs { BrowserTab, TestColor, css, wait }
 import ../helpers { checkpoint, hold, logbook_at, open_with, readouts }
 import ../rules/camp { Camp }
-import ../rules/climb { Waypoint }
+import ../rules/climb { Climb, Logbook, Waypoint }
+import ../rules/craft { Controls }
 import ../rules/mountain { Mountain }
-import ../rules/part { Part }
+import ../rules/part { Part, removable_parts }
+import ../rules/pilot
 
 with test_tabs
+
+const amber = TestColor { r: 255, g: 194, b: 71, a: 255 }
+const flight_white = TestColor { r: 255, g: 244, b: 230, a: 255 }
+const hop_green = TestColor { r: 95, g: 242, b: 192, a: 255 }
 
 // A finished climb that left three parts, not in order of height, and whose route is one flight and
 // then one hop, both level and seven miles up.
@@ -19,6 +25,10 @@ fn finished_climb() -> BrowserTab {
   logbook.route = [100.0, 200.0, 300.0].map(x => Waypoint { x, y: 210.0, is_hop: x == 300.0 })
   logbook.ticks = 425 * 120
   logbook.crashes = 1
+  picture_of(logbook)
+}
+
+fn picture_of(logbook: Logbook) -> BrowserTab {
   tab = open_with(logbook)
   tab.set_frame_rate(4)
   tab.click("See your summit picture")
@@ -50,11 +60,10 @@ test "the lowest piece has the first card, and is missing from the craft's portr
 
 test "the picture marks each piece where it was left, and draws the route" {
   tab = finished_climb()
-  amber = TestColor { r: 255, g: 194, b: 71, a: 255 }
   marked = Camp.all.filter(camp => color_over(tab, Mountain(1).flag(camp).x, camp.miles) == amber)
   expect marked == [:brink, :clouds, :frost]
-  expect color_over(tab, 150.0, 7.0) == TestColor { r: 255, g: 244, b: 230, a: 255 }
-  expect color_over(tab, 250.0, 7.0) == TestColor { r: 95, g: 242, b: 192, a: 255 }
+  expect color_over(tab, 150.0, 7.0) == flight_white
+  expect color_over(tab, 250.0, 7.0) == hop_green
 }
 
 test "the story has the totals, and the pieces from the lowest up" {
@@ -91,4 +100,128 @@ test "the last hop ends the climb, and an earlier camp opens it again" {
   tab.click("Try to carry more")
   tab.click("Go back to Base Camp")
   expect readouts(tab)[3] == "1,800 g"
+}
+
+// The part to leave at each camp, from the foothills up to Pangboche Crater.
+const leaving_order = [
+  Part.cage,
+  :solar_wing,
+  :radio,
+  :battery,
+  :camera,
+  :stabilizer,
+  :gauge,
+  :rear_leg,
+  :front_leg,
+]
+
+// Hops back down the mountain to a wreck, and returns where that flight went.
+fn crash_backward(edit climb: Climb) -> List<Waypoint> {
+  for _ in 0..1200 { _ = climb.tick(Controls {}) }
+  for _ in 0..2400 { _ = climb.tick(Controls { spins: true, steering: :left }) }
+  climb.route[climb.latest.route_size..]
+}
+
+// A whole climb that's flown with the player's keys, and the flight that it lost to its one wreck.
+fn flown_climb() -> (Climb, List<Waypoint>) {
+  var climb = Climb(1), lost = List<Waypoint>()
+  for index, part in leaving_order {
+    pilot.climb_mountain(edit climb, [], goal: Camp.all[index + 1])
+    _ = climb.discard(part)
+    if part == :gauge {
+      lost = crash_backward(edit climb)
+      climb.restore()
+    }
+  }
+
+  pilot.climb_mountain(edit climb, [])
+  (climb, lost)
+}
+
+// Where two strokes meet, the soft edge of one is blended over the other, which can round a color
+// by a step or two.
+fn shows(tab: BrowserTab, point: Waypoint, color: TestColor) -> Bool {
+  seen = color_over(tab, point.x, point.y / 30.0)
+  [(seen.r, color.r), (seen.g, color.g), (seen.b, color.b)].all(
+    ((a, b)) => (Int(a) - Int(b)).abs() <= 2
+  )
+}
+
+// A spot on each part's emblem, from the emblem's middle, and the color that only it has there.
+const emblems = [
+  (Part.battery, -9.0, -10.0, 0x2fbf9b),
+  (Part.solar_wing, -18.0, 0.0, 0x2f5fd0),
+  (Part.cage, 28.7, -6.4, 0xdbe7f2),
+  (Part.stabilizer, -20.0, -10.5, 0xf0483e),
+  (Part.rear_leg, -19.0, 20.0, 0xff7a45),
+  (Part.front_leg, 19.0, 20.0, 0xff7a45),
+  (Part.gauge, 0.0, 16.0, 0xff4d5e),
+  (Part.camera, 2.0, 4.0, 0x58c7ff),
+  (Part.radio, -3.8, -18.3, 0xff5a4d),
+]
+
+// The parts that a row of nine cards shows, from left to right.
+fn parts_on_cards(tab: BrowserTab) -> List<Part> {
+  var parts = List<Part>()
+  for card in 0..9 {
+    for (part, x, y, code) in emblems {
+      color = color_in_picture(tab, 120.0 + 170.0 * F64(card) + x, 886.0 + y)
+      if Int(color.r) * 0x10000 + Int(color.g) * 0x100 + Int(color.b) == code { parts.push(part) }
+    }
+  }
+
+  parts
+}
+
+test "a flown climb's picture has its whole route, all nine pieces, and nothing of its wreck" {
+  set_time_limit(120s)
+  (climb, lost) = flown_climb()
+  tab = picture_of(climb.logbook())
+  spots = climb.craft.kit.pieces.map(piece => climb.mountain.surface(piece.x))
+  expect spots.map(spot => climb.mountain.camp_at(spot.x))
+    == Camp.all[1..10].map(camp => some(camp))
+  expect spots.all(spot => color_over(tab, spot.x, spot.y / 30.0) == amber)
+  expect parts_on_cards(tab) == leaving_order
+
+  // A piece's mark covers the route. The craft flies as far as Lava Falls, and hops from Cloud
+  // Deck.
+  clear = climb.route.filter(point => spots.all(spot => not is_beside(point, spot.x, spot.y, 9.0)))
+  expect clear.size > 700
+  for index in 0..clear.size by 7 {
+    point = clear[index]
+    expect shows(tab, point, if point.is_hop { hop_green } else { flight_white })
+    if point.x < spots[3].x { expect not point.is_hop }
+    if point.x > spots[4].x { expect point.is_hop }
+  }
+
+  strays =
+    lost.filter(stray => climb.route.all(point => not is_beside(point, stray.x, stray.y, 4.0)))
+  expect strays.size > 10 and strays.all(stray => not shows(tab, stray, hop_green))
+
+  tab.resize(390, 800)
+  story = tab.texts(css(".story p, .story li"))
+  expect story[0].starts_with("800 g carried to the top in ")
+    and story[0].ends_with(", with 1 crash.")
+  expect story[1..] == [
+    "Only the rotors and the spring are left.",
+    "Roll cage, left at 0.9 mi",
+    "Solar wing, left at 2.1 mi",
+    "Radio, left at 3.7 mi",
+    "Spare battery, left at 5.5 mi",
+    "Camera, left at 7.2 mi",
+    "Stabilizer, left at 8.8 mi",
+    "Height gauge, left at 10.2 mi",
+    "Rear leg, left at 11.5 mi",
+    "Front leg, left at 12.5 mi",
+  ]
+}
+
+fn is_beside(point: Waypoint, x: F64, y: F64, distance: F64) -> Bool {
+  (point.x - x).hypot(point.y - y) < distance
+}
+
+test "nine pieces that were left at one stop each get a card" {
+  tab = picture_of(logbook_at(checkpoint(:summit, removable_parts)))
+  expect parts_on_cards(tab) == removable_parts
+  expect color_in_picture(tab, 130.0, 790.0) == amber
 }
