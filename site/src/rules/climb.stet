@@ -232,7 +232,7 @@ pub fn Climb.go_back_to(edit self, index: Size) {
 pub fn Climb.logbook(self) -> Logbook {
   claim identical(result.latest, @latest) and identical(result.earlier, @earlier)
   claim identical(result.route, @route[..@latest.route_size]) and result.seed == @mountain.seed
-  claim result.is_sound()
+  claim result.ticks == @ticks and result.crashes == @crashes and result.is_sound()
 
   route = @route[..@latest.route_size]
   Logbook {
@@ -252,6 +252,7 @@ pub fn Climb.resume(take logbook: Logbook) -> Climb {
   claim identical(result.latest, old logbook.latest)
     and identical(result.earlier, old logbook.earlier)
   claim identical(result.route, old logbook.route) and result.mountain.seed == old logbook.seed
+  claim result.ticks == old logbook.ticks and result.crashes == old logbook.crashes
 
   Logbook { seed, earlier, latest, route, ticks, crashes } = take logbook
   mountain = Mountain(seed)

@@ -12,6 +12,31 @@ test "the checkpoint gives back a part and the charge that went with it" {
   expect tab.texts(css(".part.is-gone span")) == ["Radio"]
 }
 
+test "with several camps behind it, R goes to the latest and each button goes to its own" {
+  var logbook = logbook_at(checkpoint(:lava, [:cage, :radio, :camera], spent: 30_000))
+  logbook.earlier.push(checkpoint(:foothills, [:cage], spent: 10_000))
+  logbook.earlier.push(checkpoint(:brink, [:cage, :radio], spent: 20_000))
+  tab = open_with(logbook)
+  tab.click("Continue from Lava Falls")
+  leave(tab, "Spare battery")
+  tab.press("r")
+  expect readouts(tab) == ["5.50 mi", "45%", "1,625 g", "1,540 g", "70%"]
+  tab.press("c")
+  tab.click("Go back to Lycus Foothills")
+  expect readouts(tab) == ["0.90 mi", "88%", "3,162 g", "1,660 g", "90%"]
+}
+
+test "a reload after a wreck gives the last checkpoint, and still counts the crash" {
+  tab = resume_at(checkpoint(:foothills, [:gauge]))
+  hold(tab, "up", 3s)
+  wait(7s)
+  expect tab.has_text(css(".tip-place"), "Wrecked.")
+  tab.reload()
+  tab.click("Continue from Lycus Foothills")
+  expect tab.is_enabled("Radio") and readouts(tab)[3] == "1,720 g"
+  expect (tab.stored(:local, "thin-air-ascent") else "").contains(`"crashes":1`)
+}
+
 test "what's left at a camp is saved by the takeoff, even across a reload" {
   tab = resume_at(checkpoint(:foothills))
   tab.press("3")

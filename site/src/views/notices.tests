@@ -49,6 +49,12 @@ test "the first hops come with a lesson" {
     == ["Hold ↑ to wind the spring, and keep holding to stretch the hop. Lean with →."]
 }
 
+test "a craft in the shade is told that it won't charge there" {
+  tab = resume_at(checkpoint(:brink, [:battery], spent: 50_000, offset: -23.0))
+  expect tips(tab)
+    == ["Nothing charges in the shade. The sun is where the ground's edge is bright."]
+}
+
 test "a flat battery in the shade is a dead end, with a way out" {
   tab = resume_at(checkpoint(:brink, [:battery], spent: 59_000, offset: -23.0))
   expect tips(tab) == ["Stranded. The charge has run out, and the sun doesn't reach here."]

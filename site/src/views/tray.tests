@@ -24,6 +24,18 @@ test "a part that's left takes its mass and its help with it at once" {
   expect tab.is_disabled("Height gauge") and tab.is_enabled("Radio")
 }
 
+test "in flight, the air and the lift that are shown are those at the craft's height" {
+  tab = new_climb()
+  hold(tab, "up", 6s)
+  figures = readouts(tab).map(
+    text => text.replace(",", "").replace("%", "").cut(' ').0.to_float() else panic("not a number")
+  )
+  air = (-figures[0] / 6.9).exp()
+  expect figures[0] > 1.0
+    and figures[1].is_near(100.0 * air, 1.0)
+    and figures[2].is_near(3600.0 * air, 15.0)
+}
+
 test "a lighter craft can fly again where a heavier one had to hop" {
   tab = resume_at(checkpoint(:lava, [:battery, :solar_wing]))
   expect tab.is_visible("Too little lift to spare, so it hops")
