@@ -31,6 +31,9 @@ const back_to_front: List<Part> = [
 
 // `blade_angle` is how far the rotors have turned, in radians.
 pub fn draw(pen: Pen, craft: Craft, ground_slope: F64, blade_angle: F64) {
+  // A part that has been left is never drawn on the craft.
+  claim before draw_attached(_, _, part, _, _, _) { craft.kit.has(part) }
+
   // On the ground, the legs flex so that the feet stay put while the body leans.
   lean = if craft.stance == :resting { (craft.tilt + ground_slope).clamp(-0.35, 0.35) } else { 0.0 }
   pen.save()
@@ -40,17 +43,20 @@ pub fn draw(pen: Pen, craft: Craft, ground_slope: F64, blade_angle: F64) {
   pen.translate(craft.position.x, craft.position.y - sink)
   pen.rotate(-craft.tilt)
   for part in back_to_front {
-    if not craft.kit.has(part) { continue }
-    match part {
-      :rotors => rotors(pen, craft.spin, blade_angle)
-      :rear_leg => leg(pen, -1.0, sink - 1.4 * lean)
-      :front_leg => leg(pen, 1.0, sink + 1.4 * lean)
-      :spring => spring(pen, craft.crouch)
-      else => draw_part(pen, part)
-    }
+    if craft.kit.has(part) { draw_attached(pen, craft, part, sink, lean, blade_angle) }
   }
 
   pen.restore()
+}
+
+fn draw_attached(pen: Pen, craft: Craft, part: Part, sink: F64, lean: F64, blade_angle: F64) {
+  match part {
+    :rotors => rotors(pen, craft.spin, blade_angle)
+    :rear_leg => leg(pen, -1.0, sink - 1.4 * lean)
+    :front_leg => leg(pen, 1.0, sink + 1.4 * lean)
+    :spring => spring(pen, craft.crouch)
+    else => draw_part(pen, part)
+  }
 }
 
 // Draws a part at its own size, with its middle at the pen's origin.

@@ -14,6 +14,12 @@ import ./paint { Pen, box, glow, hex, line, polygon }
 const flag_height = 5.2
 
 pub fn draw(pen: Pen, lens: Lens, climb: Climb, seconds: F64) {
+  // Every piece is drawn on the ground, once.
+  claim helicopter.draw_loose.calls.size == climb.craft.kit.pieces.size
+  claim before helicopter.draw_loose(_, part) {
+    climb.craft.kit.pieces.get(helicopter.draw_loose.calls.size)?.part == part
+  }
+
   (first, last) = lens.columns()
   for camp in Camp.all {
     flag = climb.mountain.flag(camp)
@@ -24,6 +30,8 @@ pub fn draw(pen: Pen, lens: Lens, climb: Climb, seconds: F64) {
 
   pieces = climb.craft.kit.pieces
   for index, piece in pieces {
+    invariant helicopter.draw_loose.calls.size == index
+
     spot = climb.mountain.surface(piece.x + offset(piece, pieces[..index]))
     pen.save()
     pen.translate(spot.x, spot.y + 0.25)

@@ -13,7 +13,7 @@ const clearance = 2.6
 
 // Looking ahead is done for every frame, so it must never go on forever. This is four times as long
 // as any flight that has been found.
-pub const horizon_ticks = 120 * physics.ticks_per_second
+const horizon_ticks = 120 * physics.ticks_per_second
 
 // How far the craft can rise from ground at this height, going straight up on full batteries.
 pub fn reach(kit: Kit, ground: F64) -> F64 {

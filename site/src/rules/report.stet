@@ -7,7 +7,9 @@ import ./part { removable_parts }
 // From the lowest to the highest, which needn't be the order that they were left in.
 pub fn pieces_uphill(climb: Climb) -> List<Piece> {
   claim is_permutation(result, climb.craft.kit.pieces)
-  claim every i in 1..result.size { result[i - 1].x.to_int_clamped() <= result[i].x.to_int_clamped() }
+  claim every i in 1..result.size {
+    result[i - 1].x.to_int_clamped() <= result[i].x.to_int_clamped()
+  }
 
   climb.craft.kit.pieces.sorted_by(piece => piece.x.to_int_clamped())
 }

@@ -1,7 +1,9 @@
 // These read the picture itself. At rest in a 1280 by 800 window, a world unit is 800 / 38 pixels,
 // and the craft's middle is 6 units left of the center and 2.48 units below it.
 import test_tabs { BrowserTab, TestColor, css, wait }
-import ../helpers { checkpoint, hold, leave, resume_at }
+import ../helpers { checkpoint, hold, leave, logbook_at, resume_at }
+import ../rules/climb { Climb }
+import ../rules/craft { Controls }
 import ../rules/kit { Kit }
 import ../rules/outlook
 import ../rules/part { Part }
@@ -43,6 +45,21 @@ test "the dotted forecast goes with the camera" {
   leave(tab, "Camera")
   wait(200ms)
   expect not shows_forecast(tab)
+}
+
+test "the line leans with the key that's held" {
+  right = Controls { steering: :right }
+  var climb = Climb.resume(logbook_at(checkpoint(:pangboche)))
+  for _ in 0..120 { _ = climb.tick(right) }
+  line = outlook.forecast(climb, right) else panic("there's no line")
+  dots = line.path[..4].map(point => point - climb.craft.position)
+
+  tab = resume_at(checkpoint(:pangboche))
+  wait(settling_time)
+  expect not dots.any(dot => is_green(color_near_craft(tab, dot.x, dot.y)))
+  tab.key_down("right")
+  wait(1s)
+  expect dots.all(dot => is_green(color_near_craft(tab, dot.x, dot.y))) and not shows_forecast(tab)
 }
 
 fn is_red(color: TestColor) -> Bool { color == TestColor { r: 255, g: 77, b: 94, a: 255 } }

@@ -183,6 +183,11 @@ test "a flown climb's picture has its whole route, all nine pieces, and nothing 
   expect spots.all(spot => color_over(tab, spot.x, spot.y / 30.0) == amber)
   expect parts_on_cards(tab) == leaving_order
 
+  // A thread comes down to the top of each card.
+  for card in 0..9 {
+    expect has_ink(tab, card, [-1.0, 0.0, 1.0], 845.0) and not has_ink(tab, card, [-70.0], 845.0)
+  }
+
   // A piece's mark covers the route. The craft flies as far as Lava Falls, and hops from Cloud
   // Deck.
   clear = climb.route.filter(point => spots.all(spot => not is_beside(point, spot.x, spot.y, 9.0)))
@@ -220,8 +225,18 @@ fn is_beside(point: Waypoint, x: F64, y: F64, distance: F64) -> Bool {
   (point.x - x).hypot(point.y - y) < distance
 }
 
+// Whether any of these spots on a card has something bright on it. The card and the rock are dark.
+fn has_ink(tab: BrowserTab, card: Int, offsets: [F64], y: F64) -> Bool {
+  offsets.any(x => color_in_picture(tab, 120.0 + 170.0 * F64(card) + x, y).g > 100)
+}
+
 test "nine pieces that were left at one stop each get a card" {
   tab = picture_of(logbook_at(checkpoint(:summit, removable_parts)))
   expect parts_on_cards(tab) == removable_parts
   expect color_in_picture(tab, 130.0, 790.0) == amber
+  across = List.filled_by(30, step => F64(step) - 15.0)
+  for card in 0..9 {
+    // Each has a name, and a weight and a height under that.
+    expect [934.0, 944.0, 956.0].map(y => has_ink(tab, card, across, y)) == [true, false, true]
+  }
 }
