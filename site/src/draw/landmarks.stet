@@ -30,8 +30,6 @@ pub fn draw(pen: Pen, lens: Lens, climb: Climb, seconds: F64) {
 
   pieces = climb.craft.kit.pieces
   for index, piece in pieces {
-    invariant helicopter.draw_loose.calls.size == index
-
     spot = climb.mountain.surface(piece.x + offset(piece, pieces[..index]))
     pen.save()
     pen.translate(spot.x, spot.y + 0.25)

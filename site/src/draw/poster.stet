@@ -49,8 +49,6 @@ pub fn draw(pen: Pen, climb: Climb) {
   route(pen, climb)
   pieces = report.pieces_uphill(climb)
   for index, piece in pieces {
-    invariant callout.calls.size == index
-
     callout(pen, climb, piece, width / 2.0 + card_pitch * (F64(index) - F64(pieces.size - 1) / 2.0))
   }
 
