@@ -26,8 +26,8 @@ test "with several camps behind it, R goes to the latest and each button goes to
   expect readouts(tab) == ["0.90 mi", "88%", "3,162 g", "1,660 g", "90%"]
 }
 
-test "a reload after a wreck gives the last checkpoint, and still counts the crash" {
-  tab = resume_at(checkpoint(:foothills, [:gauge]))
+test "a reload after a wreck between camps gives the last checkpoint, and still counts the crash" {
+  tab = resume_at(checkpoint(:foothills, [:gauge], offset: 11.0))
   hold(tab, "up", 3s)
   wait(7s)
   expect tab.has_text(css(".tip-place"), "Wrecked.")
