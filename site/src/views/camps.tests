@@ -1,5 +1,6 @@
 import test_tabs { css, wait }
 import ../helpers { checkpoint, hold, leave, logbook_at, new_climb, open_with, readouts, resume_at }
+import ../rules/part { Part }
 
 with test_tabs
 
@@ -59,6 +60,23 @@ test "landing on the next camp saves a checkpoint" {
   expect tab.is_visible("Checkpoint saved at Under the Scarp")
   tab.reload()
   expect tab.is_visible("Continue from Under the Scarp")
+}
+
+// This hop only just clears the cliff, and ends with the craft's middle out over the drop.
+test "so does landing on the very edge of its pad" {
+  missing = [Part.solar_wing, :cage, :battery, :radio, :camera, :gauge]
+  var logbook = logbook_at(checkpoint(:pangboche, missing, offset: -14.0))
+  logbook.latest.camp = :karzok
+  tab = open_with(logbook)
+  tab.click("Continue from Karzok Crater")
+  tab.key_down("up")
+  wait(500ms)
+  hold(tab, "right", 500ms)
+  wait(4s)
+  expect tab.is_visible("Choose a part to leave behind")
+  expect tab.is_visible("Checkpoint saved at Pangboche Crater")
+  tab.reload()
+  expect tab.is_visible("Continue from Pangboche Crater")
 }
 
 test "the camps are listed with what they saved, and going back forgets the higher ones" {
