@@ -55,6 +55,42 @@ test "going back to a lower camp forgets the higher ones, but landing at it does
   expect climb.checkpoints().map(saved => saved.camp) == [:base, :foothills]
 }
 
+// Lets the craft fall from just above a camp's height. It may come to rest on the pad, on the slope
+// beyond it, or at the foot of the cliff before it. Returns the ground that it then touches.
+fn drop_near(edit climb: Climb, camp: Camp, offset: F64) -> Vector? {
+  climb.craft.position = climb.mountain.flag(camp) + Vector { x: offset, y: 2.0 }
+  climb.craft.stance = :flying
+  while climb.craft.stance == :flying { _ = climb.tick(Controls {}) }
+  if climb.craft.stance == :resting {
+    climb.mountain.nearest_ground(climb.craft.position)
+  } else {
+    none
+  }
+}
+
+test "a craft that stands on any of a pad is at that camp, and one that's well off it isn't" (
+  seed: Seed,
+  camp: Camp,
+) {
+  start = Climb(seed)
+  flag = start.mountain.flag(camp)
+  for step in -90..=90 {
+    var climb = copy start
+    touched = drop_near(edit climb, camp, F64(step) / 10.0) else continue
+    if (touched.x - flag.x).abs() > 7.5 { expect climb.latest == start.latest }
+    if (touched.x - flag.x).abs() > 7.0 { continue }
+    expect climb.latest.camp == camp and climb.goal() == (camp.next() else Camp.summit)
+
+    // A part that's left there lies on the pad, and the checkpoint gives the craft back on it.
+    if climb.discard(:radio) {
+      expect climb.mountain.ground_at(climb.craft.kit.pieces[0].x).is_near(flag.y, 1e-6)
+    }
+
+    climb.restore()
+    expect climb.craft.height().is_near(flag.y, 1e-6)
+  }
+}
+
 test "landing on the summit ends the climb" {
   var climb = Climb(1)
   land_at_camp(edit climb, :summit)
