@@ -141,8 +141,7 @@ fn tick() {
   event = @climb.tick(input.controls) else return
   @scene.show(event, @climb)
   if cue_for(event) is some(cue) { sound.play(cue) }
-  is_at_camp = @climb.mountain.camp_at(@climb.craft.position.x) is not none
-  if event == :crashed or (is_at_camp and event is not :bumped(_)) { save() }
+  if event == :crashed or (@climb.camp() is not none and event is not :bumped(_)) { save() }
   if @climb.latest.camp != last_camp { announce_camp() }
 }
 

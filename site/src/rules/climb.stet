@@ -64,8 +64,13 @@ pub fn Climb.is_finished(self) -> Bool { @latest.camp == :summit }
 pub fn Climb.seconds(self) -> Int { @ticks / ticks_per_second }
 pub fn Climb.is_at_stop(self) -> Bool { @craft.stance == :resting and not @is_finished() }
 
+fn Climb.footing(self) -> F64 { @mountain.footing(@craft.position.x) }
+
+// The camp whose pad the craft is on, or over.
+pub fn Climb.camp(self) -> Camp? { @mountain.camp_at(@footing()) }
+
 // The camp that this part of the mountain leads up to.
-pub fn Climb.goal(self) -> Camp { @mountain.camp_ahead(@craft.position.x) }
+pub fn Climb.goal(self) -> Camp { @mountain.camp_ahead(@footing()) }
 
 // Gusts come and go, and blow both ways.
 pub fn Climb.wind(self) -> F64 {
@@ -97,7 +102,7 @@ pub fn Climb.tick(edit self, controls: Controls) -> Event? {
 
   // Landing at a camp or leaving it saves one, unless a higher camp has been reached.
   claim if result is some(:landed | :took_off | :hopped)
-      and @mountain.camp_at(@craft.position.x) is some(camp) {
+      and @mountain.camp_at(@footing()) is some(camp) {
     Int(camp) < Int(old @latest.camp)
       or (@latest.camp == camp
         and identical(@latest.kit, @craft.kit)
@@ -107,7 +112,7 @@ pub fn Climb.tick(edit self, controls: Controls) -> Event? {
   // Nothing else saves one, and it's saved at the camp where the craft is.
   claim identical(@latest, old @latest)
     or (result is some(:landed | :took_off | :hopped)
-      and identical(@latest.x, @craft.position.x)
+      and identical(@latest.x, @footing())
       and @mountain.camp_at(@latest.x) == @latest.camp)
 
   // A crash is never saved, and falling back to a lower camp doesn't cost a higher checkpoint.
@@ -171,10 +176,11 @@ fn Climb.extend_route(edit self, is_turning_point: Bool = false) {
 }
 
 fn Climb.save_if_at_camp(edit self) {
-  camp = @mountain.camp_at(@craft.position.x) else return
+  camp = @camp() else return
   if Int(camp) < Int(@latest.camp) { return }
+  saved = Checkpoint { camp, kit: @craft.kit, x: @footing(), route_size: @route.size }
   if camp != @latest.camp { @earlier.push(@latest) }
-  @latest = Checkpoint { camp, kit: @craft.kit, x: @craft.position.x, route_size: @route.size }
+  @latest = saved
 }
 
 // Leaves a part on the ground where the craft stands. Returns false if that can't be done now.
@@ -183,14 +189,14 @@ pub fn Climb.discard(edit self, part: Part) -> Bool {
   claim result == (is_at_stop and part.is_removable and old @craft.kit.has(part))
   claim if not result { identical(self, old self) }
   claim if result {
-    identical(@craft.kit.pieces, old @craft.kit.pieces + [Piece { part, x: @craft.position.x }])
+    identical(@craft.kit.pieces, old @craft.kit.pieces + [Piece { part, x: @footing() }])
   }
 
   // Only the kit changes, and it gains no charge.
   claim identical(self, Climb { ..old self, craft: Craft { ..old @craft, kit: @craft.kit } })
   claim @craft.kit.charge == min(old @craft.kit.charge, @craft.kit.capacity())
 
-  @is_at_stop() and @craft.kit.discard(part, @craft.position.x)
+  @is_at_stop() and @craft.kit.discard(part, @footing())
 }
 
 // Eases off the hop spring without hopping.

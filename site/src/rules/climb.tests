@@ -178,7 +178,12 @@ test "the route follows the craft, and going back to a camp gives the route that
         climb.go_back_to(index)
         saved.truncate(index + 1)
         expect climb.route == saved[index]
-        if climb.route.last() is some(end) { expect is_beside(end, climb.craft.position, 0.1) }
+
+        // A craft that was perched on the lip of the pad comes back with its middle over it.
+        is_on_lip = climb.latest.x == climb.mountain.flag(climb.latest.camp).x - 7.0
+        if climb.route.last() is some(end) {
+          expect is_beside(end, climb.craft.position, if is_on_lip { 0.8 } else { 0.1 })
+        }
       }
       :reload => {
         climb = Climb.resume(json.decode<Logbook>(json.encode(climb.logbook())))

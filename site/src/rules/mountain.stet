@@ -14,6 +14,9 @@ pub const camp_reach = 7.0
 // The sun is uphill, and its rays drop this far for each unit that they travel.
 pub const sun_slope = 0.9
 
+// Every bench is well under this slope, and every cliff is well over it.
+const cliff_slope = 0.62
+
 pub type Seed = Int where 1 <= it <= 99_999, "Choose a number from 1 to 99999."
 
 // `ground` and `shade` have a height for each whole x. All that's below `shade` is in shadow.
@@ -45,6 +48,16 @@ pub fn Mountain.ground_at(self, x: F64) -> F64 { height_in(@ground, x) }
 pub fn Mountain.shade_at(self, x: F64) -> F64 { height_in(@shade, x) }
 pub fn Mountain.surface(self, x: F64) -> Vector { Vector { x, y: @ground_at(x) } }
 pub fn Mountain.slope_at(self, x: F64) -> F64 { (@ground_at(x + 1.0) - @ground_at(x - 1.0)) / 2.0 }
+
+fn Mountain.is_cliff_at(self, x: F64) -> Bool {
+  (@ground_at(x.floor() + 1.0) - @ground_at(x.floor())).abs() > cliff_slope
+}
+
+// Where a craft stands if its middle is at x. It can rest on the lip of a cliff, with its middle
+// less than a unit out over the drop.
+pub fn Mountain.footing(self, x: F64) -> F64 {
+  if @is_cliff_at(x) { x.ceil() } else { x }
+}
 
 pub fn Mountain.is_sunny(self, point: Vector) -> Bool { point.y >= @shade_at(point.x) }
 

@@ -18,6 +18,11 @@ test "every camp is level, sunny and at its own height" (seed: Seed) {
   }
 }
 
+test "no ground is close to the slope that tells a bench from a cliff" (seed: Seed) {
+  ground = Mountain(seed).ground
+  for x in 1..ground.size { expect not (0.55 < (ground[x] - ground[x - 1]).abs() < 0.7) }
+}
+
 test "a point is in shadow just when the mountain is between it and the sun" (seed: Seed, x: u8) {
   mountain = Mountain(seed)
   point = mountain.surface(F64(x) * 4.0) + Vector { y: 1.0 }
