@@ -102,6 +102,17 @@ test "the last hop ends the climb, and an earlier camp opens it again" {
   expect readouts(tab)[3] == "1,800 g"
 }
 
+test "a new climb doesn't wipe the summit picture without asking" {
+  tab = finished_climb()
+  tab.click("Climb again")
+  tab.click("New climb")
+  expect tab.is_visible("Start a new climb?")
+  expect tab.is_visible("Your summit picture will be forgotten, so save it first if you want it.")
+  tab.click("Cancel")
+  tab.click("See your summit picture")
+  expect tab.is_visible("You reached the summit")
+}
+
 // The part to leave at each camp, from the foothills up to Pangboche Crater.
 const leaving_order = [
   Part.cage,
