@@ -1,5 +1,6 @@
 import test_tabs { css, open_blank_tab, open_tab, wait }
 import ./helpers { checkpoint, hold, logbook_at, new_climb, open_with, readouts, resume_at }
+import ./rules/camp { Camp }
 
 with test_tabs
 
@@ -33,6 +34,19 @@ test "a saved climb is offered, and isn't replaced without asking" {
   tab.click("Start over")
   tab.reload()
   expect tab.is_visible("Start the climb") and not tab.is_visible("Continue from Lava Falls")
+}
+
+test "whichever climb the title screen offers, it stays saved until the player agrees to lose it" {
+  set_time_limit(120s)
+  for camp in Camp.all[1..] {
+    tab = open_with(logbook_at(checkpoint(camp)))
+    saved = tab.stored(:local, "thin-air-ascent")
+    tab.press_in("Mountain", "enter")
+    expect tab.stored(:local, "thin-air-ascent") == saved
+    tab.click("Start over")
+    expect tab.stored(:local, "thin-air-ascent") != saved
+    tab.close()
+  }
 }
 
 test "a damaged save or a bad link still leaves a game to start" {
