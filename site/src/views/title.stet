@@ -9,8 +9,13 @@ pub view Title() {
 
   fn start() {
     chosen = @seed else return
-    if game.saved_climb is some(logbook) and logbook.latest.camp != :summit {
-      detail = "Your climb to {logbook.latest.camp.label} will be forgotten."
+    if game.saved_climb is some(logbook) {
+      detail = if logbook.latest.camp == :summit {
+        "Your summit picture will be forgotten, so save it first if you want it."
+      } else {
+        "Your climb to {logbook.latest.camp.label} will be forgotten."
+      }
+
       if not await dialog.confirm("Start a new climb?", detail: detail, accept: "Start over") {
         return
       }
