@@ -25,6 +25,7 @@ fn all() -> List<Command<Action>> {
 }
 
 pub fn press(key: KeyEvent) {
+  if key.repeat { return }
   match (@listener.press(key, all()) else return) {
     :restore => game.restore()
     :camps => game.open_panel(:camps)
@@ -32,4 +33,11 @@ pub fn press(key: KeyEvent) {
     :help => game.open_panel(:help)
     :leave(part) => game.consider(part)
   }
+}
+
+// A dialog keeps its keys from the rest of the page, so it passes them here.
+pub fn press_in_panel(key: KeyEvent) {
+  // Space may still be down from flying, and would press the dialog's button as it came up.
+  if key.repeat and key.code == "Space" { key.prevent_default() }
+  if game.panel == :help and key.key == "p" and not key.repeat { game.close_panel() }
 }

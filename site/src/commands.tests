@@ -1,4 +1,4 @@
-import test_tabs { wait }
+import test_tabs { BrowserTab }
 import ./helpers { new_climb, readouts }
 
 with test_tabs
@@ -23,31 +23,32 @@ test "letting go of Space after choosing a part doesn't leave it behind" {
   expect readouts(tab)[3] == "1,750 g"
 }
 
-// What the page shows if `key` goes down, the mouse clicks `button`, and the key then repeats.
-fn screen_after(key: Str, button: Str?, repeats: Int) -> Text {
-  tab = new_climb()
-  tab.key_down(key)
-  if button is some(label) { tab.click(label) }
-  for _ in 0..repeats { tab.key_repeat(key) }
+// Repeats a key that's down, lets it go, and then closes any dialog.
+fn is_repeat_ignored(tab: BrowserTab, key: Str) -> Bool {
+  before = tab.screen()
+  tab.key_repeat(key)
   tab.key_up(key)
-  screen = tab.screen()
-  tab.store(:local, "thin-air-ascent-muted", "false")
-  tab.close()
-  screen
+  after = tab.screen()
+  tab.press("escape")
+  after == before
 }
 
 test "no command does any more when its key repeats" {
-  set_time_limit(120s)
+  tab = new_climb()
   for command in all() {
-    expect screen_after(command.keys, none, 1) == screen_after(command.keys, none, 0)
+    tab.key_down(command.keys)
+    expect is_repeat_ignored(tab, command.keys)
   }
 }
 
 test "no flying key does anything to a dialog that opens while it's down" {
   set_time_limit(120s)
+  tab = new_climb()
   for key in ["space", "up", "left", "right", "w", "a", "d"] {
     for button in ["Radio", "Camps", "Pause and help"] {
-      expect screen_after(key, button, 1) == screen_after(key, button, 0)
+      tab.key_down(key)
+      tab.click(button)
+      expect is_repeat_ignored(tab, key)
     }
   }
 }

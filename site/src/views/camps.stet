@@ -1,12 +1,12 @@
 // The list of checkpoints, any of which the player can go back to.
-import widgets/dialog
 import ../game
 import ../rules/kit { full_charge }
+import ./panel { Panel }
 
 pub view CampsDialog() {
   live checkpoints = game.climb.checkpoints()
 
-  <dialog.Dialog class="camps" aria-label="Camps" on.close={game.close_panel()}>
+  <Panel class="camps" aria-label="Camps">
     <h2>"Camps"</h2>
     <p>
       "Each one gives back the parts and the charge that it saved. Camps above it are forgotten."
@@ -37,5 +37,5 @@ pub view CampsDialog() {
       <button class="ghost" on.click={game.show_title()}>"Title screen"</button>
       <button class="primary" autofocus on.click={game.close_panel()}>"Close"</button>
     </footer>
-  </dialog.Dialog>
+  </Panel>
 }

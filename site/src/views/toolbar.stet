@@ -1,10 +1,10 @@
 // The buttons in the top right corner, and the help that one of them opens.
 import icons { Icon }
-import widgets/dialog
 import widgets/shortcuts
 import ../sound
 import ../commands
 import ../game
+import ./panel { Panel }
 
 pub view Toolbar() {
   <nav class="toolbar glass" aria-label="Game">
@@ -32,12 +32,7 @@ view Tool(label: Str, keys: Str, children: view(), ...button) {
 }
 
 pub view HelpDialog() {
-  <dialog.Dialog
-    class="help"
-    aria-label="Paused"
-    on.close={game.close_panel()}
-    on.keydown={if event.key == "p" and not event.repeat { game.close_panel() }}
-  >
+  <Panel class="help" aria-label="Paused">
     <h2>"Paused"</h2>
     <ul>
       <li>
@@ -61,5 +56,5 @@ pub view HelpDialog() {
     <footer>
       <button class="primary" autofocus on.click={game.close_panel()}>"Carry on"</button>
     </footer>
-  </dialog.Dialog>
+  </Panel>
 }

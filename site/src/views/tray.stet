@@ -1,11 +1,11 @@
 // The row of parts along the bottom, and the dialog that leaves one behind.
 import browser
-import widgets/dialog
 import ../draw/helicopter
 import ../game
 import ../rules/air { ceiling, feet_per_mile }
 import ../rules/kit { Kit, without }
 import ../rules/part { Part, removable_parts }
+import ./panel { Panel }
 
 table loss(part: Part) -> Str {
   :battery                        => "You'll only be able to charge to 60%."
@@ -65,11 +65,7 @@ pub view DiscardDialog(part: Part) {
   live now = game.climb.craft.kit
   live lighter = without(@now, part, 0.0)
 
-  <dialog.Dialog
-    class="discard"
-    aria-label="Leave the {part.label.lower_ascii()}?"
-    on.close={game.close_panel()}
-  >
+  <Panel class="discard" aria-label="Leave the {part.label.lower_ascii()}?">
     <Emblem part={part}/>
     <h2>"Leave the {part.label.lower_ascii()}?"</h2>
     <p>{loss(part)}</p>
@@ -85,7 +81,7 @@ pub view DiscardDialog(part: Part) {
       <button on.click={game.close_panel()}>"Keep it"</button>
       <button class="primary" autofocus on.click={game.discard(part)}>"Leave it behind"</button>
     </footer>
-  </dialog.Dialog>
+  </Panel>
 }
 
 view Change(label: Str, from: Str, to: Str) {
