@@ -52,3 +52,16 @@ test "no flying key does anything to a dialog that opens while it's down" {
     }
   }
 }
+
+// A test can't turn Caps Lock on, which is the other way that the two could disagree.
+test "just the keys that start a pause end one" {
+  tab = new_climb()
+  for keys in ["p", "ctrl+p", "alt+p", "shift+p"] {
+    tab.press(keys)
+    starts = tab.is_visible("Paused")
+    if not starts { tab.press("p") }
+    tab.press(keys)
+    expect starts == (keys == "p") and tab.is_visible("Paused") == not starts
+    tab.press("escape")
+  }
+}
