@@ -37,7 +37,10 @@ pub fn press(key: KeyEvent) {
 
 // A dialog keeps its keys from the rest of the page, so it passes them here.
 pub fn press_in_panel(key: KeyEvent) {
-  // Space may still be down from flying, and would press the dialog's button as it came up.
-  if key.repeat and key.code == "Space" { key.prevent_default() }
-  if game.panel == :help and key.key == "p" and not key.repeat { game.close_panel() }
+  if key.repeat {
+    // Space may still be down from flying, and would press the dialog's button as it came up.
+    if key.code == "Space" { key.prevent_default() }
+  } else if game.panel == :help and @listener.press(key, general) == :help {
+    game.close_panel()
+  }
 }
