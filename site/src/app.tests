@@ -62,12 +62,14 @@ test "a save that has lost part of its route isn't offered" {
   expect open_with(logbook).is_enabled("Start the climb")
 }
 
-test "a save that drops the craft through the mountain doesn't freeze the page" {
-  tab = resume_at(checkpoint(:pangboche, offset: 5000.0))
-  hold(tab, "up", 1s)
-  tab.press("c")
-  tab.click("Go back to Base Camp")
-  expect readouts(tab)[0] == "0.00 mi"
+test "nor is one that would drop the craft through the mountain" {
+  expect open_with(logbook_at(checkpoint(:pangboche, offset: 5000.0))).is_enabled("Start the climb")
+}
+
+test "nor is one whose clock can't go any further" {
+  var logbook = logbook_at(checkpoint(:lava))
+  logbook.ticks = 1 << 56
+  expect open_with(logbook).is_enabled("Start the climb")
 }
 
 test "the sound stays off after a reload" {
