@@ -228,3 +228,48 @@ test "whatever a player does, the craft stays above ground and a checkpoint keep
   run(edit climb, 40)
   expect climb.craft.stance != :flying
 }
+
+type Damage =
+  | moved(earlier: Bool, x: F64)
+  | nudged(earlier: Bool, by: i16)
+  | clock(u8)
+  | crashes(u8)
+
+fn damage(edit logbook: Logbook, change: Damage) {
+  match change {
+    :moved(true, x) => logbook.earlier[0].x = x
+    :moved(false, x) => logbook.latest.x = x
+    :nudged(true, distance) => logbook.earlier[0].x += F64(distance) / 16.0
+    :nudged(false, distance) => logbook.latest.x += F64(distance) / 16.0
+    :clock(short) => logbook.ticks = (1 << 56) - Int(short)
+    :crashes(short) => logbook.crashes = (1 << 56) - Int(short)
+  }
+}
+
+test "however a save is damaged, it's either refused or can be flown from each of its camps" (
+  seed: Seed,
+  change: Damage,
+) {
+  var climb = Climb(seed)
+  expect climb.discard(:gauge)
+  land_at_camp(edit climb, :scarp)
+  var logbook = climb.logbook()
+  damage(edit logbook, change)
+  if not logbook.is_sound() { return }
+  climb = Climb.resume(logbook)
+  for index in reverse 0..2 {
+    climb.go_back_to(index)
+    run(edit climb, 3, spinning)
+    run(edit climb, 40)
+    expect climb.craft.stance != :flying
+  }
+}
+
+test "a save from anywhere on any pad is accepted" (seed: Seed, camp: Camp) {
+  start = Climb(seed)
+  for step in -16..=16 {
+    var climb = copy start
+    _ = drop_near(edit climb, camp, F64(step) / 2.0)
+    expect json.decode<Logbook>(json.encode(climb.logbook())).is_sound()
+  }
+}
