@@ -26,8 +26,20 @@ pub data Logbook is Json {
   crashes: Size,
 }
 
+// This is some 300,000 years of ticks, and leaves a count plenty of room to go on.
+const largest_saved_count = 1 << 50
+
 // Only a damaged logbook isn't sound.
 pub fn Logbook.is_sound(self) -> Bool {
+  claim if result { @has_its_route() }
+
+  (back, front) = Mountain(@seed).bounds()
+  @has_its_route()
+    and (@earlier + [@latest]).all(saved => back <= saved.x <= front)
+    and max(@ticks, @crashes) <= largest_saved_count
+}
+
+pub fn Logbook.has_its_route(self) -> Bool {
   @latest.route_size <= @route.size and are_in_route_order(@earlier, @latest)
 }
 
@@ -238,7 +250,7 @@ pub fn Climb.go_back_to(edit self, index: Size) {
 pub fn Climb.logbook(self) -> Logbook {
   claim identical(result.latest, @latest) and identical(result.earlier, @earlier)
   claim identical(result.route, @route[..@latest.route_size]) and result.seed == @mountain.seed
-  claim result.ticks == @ticks and result.crashes == @crashes and result.is_sound()
+  claim result.ticks == @ticks and result.crashes == @crashes and result.has_its_route()
 
   route = @route[..@latest.route_size]
   Logbook {
@@ -253,7 +265,7 @@ pub fn Climb.logbook(self) -> Logbook {
 
 // Carries on from a logbook's latest checkpoint.
 pub fn Climb.resume(take logbook: Logbook) -> Climb {
-  require logbook.is_sound()
+  require logbook.has_its_route()
   claim identical(result.craft.kit, old logbook.latest.kit)
   claim identical(result.latest, old logbook.latest)
     and identical(result.earlier, old logbook.earlier)

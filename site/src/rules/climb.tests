@@ -261,7 +261,9 @@ test "however a save is damaged, it's either refused or can be flown from each o
     climb.go_back_to(index)
     run(edit climb, 3, spinning)
     run(edit climb, 40)
-    expect climb.craft.stance != :flying
+
+    // A hop from the summit's pad ends the climb as it leaves the ground.
+    expect climb.craft.stance != :flying or climb.is_finished()
   }
 }
 

@@ -237,8 +237,8 @@ test "anywhere on the ground, the line is the hop that the craft makes if the wi
   }
 }
 
-// A damaged save can put the craft past the summit. Its first move takes it back inside the
-// mountain, where there's nothing to land on.
+// The page wouldn't offer this save, which puts the craft past the summit. Its first move takes it
+// back inside the mountain, where there's nothing to land on.
 test "a flight that never comes down has no line, rather than being followed forever" {
   var climb = Climb.resume(logbook_at(checkpoint(:pangboche, stripped, offset: 5000.0)))
   expect forecast(climb, Controls {}) is none
