@@ -32,6 +32,14 @@ test "a part is drawn on the craft until it's left, and then on the ground" {
     and is_green(color_near_craft(tab, -2.7, -0.95))
 }
 
+test "a part that's left near the top of a cliff lies on the ledge, and not down the face" {
+  tab = resume_at(checkpoint(:frost, offset: -6.0))
+  wait(settling_time)
+  leave(tab, "Spare battery")
+  wait(200ms)
+  expect is_green(color_near_craft(tab, 2.3, -0.95))
+}
+
 fn shows_forecast(tab: BrowserTab) -> Bool {
   List
     .filled_by(12, step => 3.0 + 0.1 * F64(step))
