@@ -4,7 +4,7 @@ import browser
 import ../rules/camp { Camp }
 import ../rules/climb { Climb }
 import ../rules/kit { Piece }
-import ../rules/mountain { camp_reach }
+import ../rules/mountain { Mountain, camp_reach }
 import ../rules/part { Part }
 import ../rules/vector { Vector }
 import ./helicopter
@@ -30,7 +30,7 @@ pub fn draw(pen: Pen, lens: Lens, climb: Climb, seconds: F64) {
 
   pieces = climb.craft.kit.pieces
   for index, piece in pieces {
-    spot = climb.mountain.surface(piece.x + offset(piece, pieces[..index]))
+    spot = climb.mountain.surface(lying_x(climb.mountain, piece, pieces[..index]))
     pen.save()
     pen.translate(spot.x, spot.y + 0.25)
     pen.rotate(lying_angle(piece.part) + climb.mountain.slope_at(spot.x).atan())
@@ -47,9 +47,9 @@ table lying_angle(part: Part) -> F64 {
 }
 
 // Parts that were left at the same stop are laid out on both sides of it, clear of the craft.
-fn offset(piece: Piece, earlier: [Piece]) -> F64 {
+fn lying_x(mountain: Mountain, piece: Piece, earlier: [Piece]) -> F64 {
   place = earlier.count(other => (other.x - piece.x).abs() < 1.0)
-  (2.5 + 1.2 * F64(place / 2)) * if place % 2 == 0 { -1.0 } else { 1.0 }
+  piece.x + (2.5 + 1.2 * F64(place / 2)) * if place % 2 == 0 { -1.0 } else { 1.0 }
 }
 
 // A camp's lights turn from amber to green once it holds a checkpoint.
