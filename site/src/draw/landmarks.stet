@@ -46,10 +46,16 @@ table lying_angle(part: Part) -> F64 {
   else               => 0.12
 }
 
-// Parts that were left at the same stop are laid out on both sides of it, clear of the craft.
+// Parts that were left at the same stop are laid out on both sides of it, clear of the craft and
+// of any cliff. If the ledge runs out, the rest lie where the craft stood.
 fn lying_x(mountain: Mountain, piece: Piece, earlier: [Piece]) -> F64 {
-  place = earlier.count(other => (other.x - piece.x).abs() < 1.0)
-  piece.x + (2.5 + 1.2 * F64(place / 2)) * if place % 2 == 0 { -1.0 } else { 1.0 }
+  (left, right) = mountain.ledge_around(piece.x, 13)
+  places = List.filled_by(18, i => {
+    piece.x + (2.5 + 1.2 * F64(i / 2)) * if i % 2 == 0 { -1.0 } else { 1.0 }
+  })
+
+  taken = earlier.count(other => (other.x - piece.x).abs() < 1.0)
+  places.filter(x => left <= x <= right).get(taken) else piece.x
 }
 
 // A camp's lights turn from amber to green once it holds a checkpoint.

@@ -59,6 +59,17 @@ pub fn Mountain.footing(self, x: F64) -> F64 {
   if @is_cliff_at(x) { x.ceil() } else { x }
 }
 
+// Where the level ground around x ends on each side, looking no further than `distance`.
+pub fn Mountain.ledge_around(self, x: F64, distance: Size) -> (F64, F64) {
+  var left = x.floor(), right = x.floor()
+  for _ in 0..distance {
+    if not @is_cliff_at(left - 1.0) { left -= 1.0 }
+    if not @is_cliff_at(right) { right += 1.0 }
+  }
+
+  (left, right)
+}
+
 pub fn Mountain.is_sunny(self, point: Vector) -> Bool { point.y >= @shade_at(point.x) }
 
 pub fn Mountain.flag(self, camp: Camp) -> Vector { @surface(@camps[Int(camp)]) }
