@@ -218,9 +218,14 @@ pub fn Climb.unwind(edit self) {
   @craft.crouch = 0.0
 }
 
+spec fn Climb.is_parked_at_checkpoint(self) -> Bool {
+  identical(@craft, Craft.parked(@latest.kit, @mountain, @latest.x))
+}
+
 // Goes back to the latest checkpoint. The clock isn't turned back.
 pub fn Climb.restore(edit self) {
   claim identical(@craft.kit, old @latest.kit) and @craft.stance == :resting
+  claim @is_parked_at_checkpoint() and identical(@mountain, old @mountain)
   claim identical(@latest, old @latest) and identical(@earlier, old @earlier)
 
   // It's back where it was saved, and what it has flown since is rubbed out.
@@ -236,6 +241,7 @@ pub fn Climb.go_back_to(edit self, index: Size) {
   require index <= @earlier.size
   claim identical(@craft.kit, (old @checkpoints())[index].kit)
   claim identical(@checkpoints(), (old @checkpoints())[..index + 1])
+  claim @is_parked_at_checkpoint() and identical(@mountain, old @mountain)
   claim (@craft.position.x == @latest.x or @latest.x.is_nan())
     and identical(@route, (old @route)[..@latest.route_size])
 
@@ -266,7 +272,7 @@ pub fn Climb.logbook(self) -> Logbook {
 // Carries on from a logbook's latest checkpoint.
 pub fn Climb.resume(take logbook: Logbook) -> Climb {
   require logbook.has_its_route()
-  claim identical(result.craft.kit, old logbook.latest.kit)
+  claim identical(result.craft.kit, old logbook.latest.kit) and result.is_parked_at_checkpoint()
   claim identical(result.latest, old logbook.latest)
     and identical(result.earlier, old logbook.earlier)
   claim identical(result.route, old logbook.route) and result.mountain.seed == old logbook.seed

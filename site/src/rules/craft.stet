@@ -43,6 +43,8 @@ pub data Craft {
 
 pub fn Craft.parked(take kit: Kit, mountain: Mountain, x: F64) -> Craft {
   claim identical(result.kit, kit) and result.stance == :resting
+  claim identical(result.position.y, mountain.ground_at(x) + 1.3)
+  claim result.velocity == Vector {} and result.spin == 0.0 and result.crouch == 0.0
 
   Craft { kit, position: mountain.surface(x) + Vector { y: radius } }
 }
@@ -68,6 +70,13 @@ pub fn Craft.tick(edit self, mountain: Mountain, controls: Controls, wind: F64) 
 
   // Charge only comes from resting in sunlight.
   claim if @kit.charge > old @kit.charge { old @stance == :resting and old @is_in_sun(mountain) }
+
+  // The rotors only keep turning, and the spring is only wound, by using charge up.
+  claim if @spin > 0.0 and @spin >= old @spin and old @stance == :flying {
+    @kit.charge < old @kit.charge
+  }
+
+  claim if @crouch > old @crouch { @kit.charge < old @kit.charge }
 
   // An idle craft in the sun does charge, and a third as fast without its wing.
   spec sunlight = if old @kit.has(:solar_wing) { 270 } else { 90 }
