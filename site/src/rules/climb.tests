@@ -91,6 +91,13 @@ test "a craft that stands on any of a pad is at that camp, and one that's well o
   }
 }
 
+test "a craft on the far corner of a pad, where the ground dips away, is at that camp" {
+  var climb = Climb(91)
+  edge = climb.mountain.flag(:frost).x + 7.0
+  expect drop_near(edit climb, :frost, 7.0)?.x == edge and climb.craft.position.x > edge
+  expect climb.latest.camp == :frost
+}
+
 test "landing on the summit ends the climb" {
   var climb = Climb(1)
   land_at_camp(edit climb, :summit)
