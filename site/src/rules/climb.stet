@@ -76,7 +76,7 @@ pub fn Climb.is_finished(self) -> Bool { @latest.camp == :summit }
 pub fn Climb.seconds(self) -> Int { @ticks / ticks_per_second }
 pub fn Climb.is_at_stop(self) -> Bool { @craft.stance == :resting and not @is_finished() }
 
-fn Climb.footing(self) -> F64 { @mountain.footing(@craft.position.x) }
+fn Climb.footing(self) -> F64 { @craft.footing(@mountain) }
 
 // The camp whose pad the craft is on, or over.
 pub fn Climb.camp(self) -> Camp? { @mountain.camp_at(@footing()) }

@@ -186,10 +186,10 @@ test "the route follows the craft, and going back to a camp gives the route that
         saved.truncate(index + 1)
         expect climb.route == saved[index]
 
-        // A craft that was perched on the lip of the pad comes back with its middle over it.
-        is_on_lip = climb.latest.x == climb.mountain.flag(climb.latest.camp).x - 7.0
+        // A craft that was perched on a corner of the pad comes back with its middle over it.
+        is_on_corner = (climb.latest.x - climb.mountain.flag(climb.latest.camp).x).abs() == 7.0
         if climb.route.last() is some(end) {
-          expect is_beside(end, climb.craft.position, if is_on_lip { 0.8 } else { 0.1 })
+          expect is_beside(end, climb.craft.position, if is_on_corner { 0.8 } else { 0.1 })
         }
       }
       :reload => {

@@ -53,6 +53,13 @@ pub fn Craft.parked(take kit: Kit, mountain: Mountain, x: F64) -> Craft {
 pub fn Craft.height(self) -> F64 { @position.y - radius }
 pub fn Craft.feet(self) -> Vector { Vector { x: @position.x, y: @height() } }
 
+// Where the craft stands on the ground that's under it. On a slope that's a little uphill of its
+// middle, and it may be a corner, such as the lip of a cliff that its middle is hanging over.
+pub fn Craft.footing(self, mountain: Mountain) -> F64 {
+  (x, slope) = (@position.x, mountain.run_slope(@position.x))
+  (x + radius * slope / (1.0 + slope * slope).sqrt()).clamp(x.floor(), x.ceil())
+}
+
 pub fn Craft.gauge_reading(self) -> Feet? {
   claim (result is none) == not @kit.has(:gauge)
   claim if result is some(feet) { feet == feet_at(@position.y - radius) }

@@ -49,15 +49,13 @@ pub fn Mountain.shade_at(self, x: F64) -> F64 { height_in(@shade, x) }
 pub fn Mountain.surface(self, x: F64) -> Vector { Vector { x, y: @ground_at(x) } }
 pub fn Mountain.slope_at(self, x: F64) -> F64 { (@ground_at(x + 1.0) - @ground_at(x - 1.0)) / 2.0 }
 
-fn Mountain.is_cliff_at(self, x: F64) -> Bool {
-  (@ground_at(x.floor() + 1.0) - @ground_at(x.floor())).abs() > cliff_slope
+// The ground runs straight from each whole x to the next. This is the slope of the run that x is
+// in.
+pub fn Mountain.run_slope(self, x: F64) -> F64 {
+  @ground_at(x.floor() + 1.0) - @ground_at(x.floor())
 }
 
-// Where a craft stands if its middle is at x. It can rest on the lip of a cliff, with its middle
-// less than a unit out over the drop.
-pub fn Mountain.footing(self, x: F64) -> F64 {
-  if @is_cliff_at(x) { x.ceil() } else { x }
-}
+fn Mountain.is_cliff_at(self, x: F64) -> Bool { @run_slope(x).abs() > cliff_slope }
 
 // Where the level ground around x ends on each side, looking no further than `distance`.
 pub fn Mountain.ledge_around(self, x: F64, distance: Size) -> (F64, F64) {
