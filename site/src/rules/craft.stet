@@ -56,6 +56,8 @@ pub fn Craft.feet(self) -> Vector { Vector { x: @position.x, y: @height() } }
 // Where the craft stands on the ground that's under it. On a slope that's a little uphill of its
 // middle, and it may be a corner, such as the lip of a cliff that its middle is hanging over.
 pub fn Craft.footing(self, mountain: Mountain) -> F64 {
+  claim result.is_nan() or @position.x.floor() <= result <= @position.x.ceil()
+
   (x, slope) = (@position.x, mountain.run_slope(@position.x))
   (x + radius * slope / (1.0 + slope * slope).sqrt()).clamp(x.floor(), x.ceil())
 }
