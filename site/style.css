@@ -221,7 +221,7 @@ dialog.discard {
   footer { display: grid; grid-template-columns: 1fr 1fr; gap: 0.5rem }
 }
 
-dialog.camps { width: 26rem; p { color: var(--faded) } }
+dialog.camps, dialog.which-climb { width: 26rem; p { color: var(--faded) } }
 dialog.help { width: 33rem; ul { display: grid; gap: 0.5rem; padding: 0; list-style: none } li { margin: 0 } b { color: var(--amber) } }
 
 .toast { border-color: var(--mint); background: #26151f; color: var(--cream) }

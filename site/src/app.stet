@@ -8,12 +8,17 @@ import ./views/notices { Radio, Tip }
 import ./views/toolbar { HelpDialog, Toolbar }
 import ./game
 import ./input
+import ./sound
 import ./views/instruments { Instruments }
 import ./views/tray { DiscardDialog, Tray }
 import ./views/summit { Summit }
 import ./views/pad { Pad }
 import ./views/stage { Stage }
 import ./views/title { Title }
+import ./views/which_climb { WhichClimbDialog }
+
+// Nothing goes around the check that `game.save` makes for another tab's climb.
+claim never uses Storage.set except [game.save, sound.toggle]
 
 view Page() {
   <main class="dark" on.keydown={press(event)} on.keyup={release(event)}>
@@ -21,7 +26,7 @@ view Page() {
     if game.is_on_title {
       <Title/>
     } else if game.climb.is_finished() {
-      <Summit/>
+      <Summit key={game.climbs_played}/>
     } else {
       <div class="hud"><Instruments/><Radio/><Toolbar/><Tip/><Tray/><Pad/></div>
     }
@@ -29,6 +34,7 @@ view Page() {
       some(:discard(part)) => <DiscardDialog part={part}/>
       some(:camps) => <CampsDialog/>
       some(:help) => <HelpDialog/>
+      some(:which_climb) => <WhichClimbDialog/>
       none => {}
     }
     <dialog.ConfirmDialog/>

@@ -18,11 +18,42 @@ import ./sound
 
 data Saved is Json { logbook: Logbook? = none }
 
+type OutOfDate {}
+
+// A damaged save holds no climb.
+fn Saved.climb(self) -> Logbook? {
+  if @logbook is some(logbook) and logbook.is_sound() { logbook } else { none }
+}
+
+// `own` is the one climb that the caller is entitled to replace.
+fn Saved.replace(edit self, own: Logbook?, next: Logbook) {
+  claim if fails { identical(self, old self) } else { identical(@logbook, some(next)) }
+
+  // No other climb that could be played is ever lost.
+  claim if old @logbook is some(found) and found.is_sound() and found != own {
+    fails or found == next
+  }
+
+  // Nothing else is refused.
+  claim if fails {
+    old @logbook is some(found) and found.is_sound() and found != own and found != next
+  }
+
+  if @climb() is some(found) and found != own and found != next { fail OutOfDate {} }
+  @logbook = next
+}
+
 live saved = storage.slot("thin-air-ascent", Saved {})
 
+// The climb that the browser has, whichever tab saved it.
+pub live stored_climb = @saved.value.climb()
+
+// The save that this tab last wrote, carried on from or was told to replace. Before any of those,
+// it's the one that the page opened with.
+var own_save = @stored_climb
+
 // The climb to offer on the title screen. One that hasn't got past base camp isn't worth offering.
-pub live saved_climb: Logbook? = if @saved.value.logbook is some(logbook)
-    and logbook.is_sound()
+pub live saved_climb: Logbook? = if @stored_climb is some(logbook)
     and logbook.latest.camp != :base {
   logbook
 } else {
@@ -38,10 +69,13 @@ pub var climb = if @saved_climb is some(logbook) {
   Climb(@suggested_seed)
 }
 
+// How many climbs this tab has started or continued, which tells each from the one before.
+pub var climbs_played = 0
+
 pub var is_on_title = true
 
 // The game is paused while a panel is open.
-pub type Panel = discard(Part) | camps | help
+pub type Panel = discard(Part) | camps | help | which_climb
 pub var panel: Panel? = none
 
 var scene = Scene(@climb)
@@ -63,15 +97,32 @@ pub live tip = advice(@climb, @weight_limit)
 fn linked_seed() -> Seed? { Seed.of(try (try router.query("mountain")).to_int()) }
 pub fn random_seed() -> Seed { 1 + Random.below(99_999) }
 
-pub fn start(seed: Seed) {
+// `given_up` is the saved climb that the player agreed to lose, if they were asked.
+pub fn start(seed: Seed, given_up: Logbook?) {
+  if given_up is not none { @own_save = given_up }
   play(Climb(seed))
   save()
 }
 
-pub fn resume() { play(Climb.resume(@saved_climb else return)) }
+// A tab that was asleep may not have heard of the latest save.
+pub fn resume() {
+  @saved.read_again()
+  logbook = @stored_climb else return
+  close_panel()
+  @own_save = logbook
+  play(Climb.resume(logbook))
+}
+
+// This gives up just the climb that the question named, so it asks again if there's a newer one.
+pub fn keep_this_climb() {
+  close_panel()
+  @own_save = @stored_climb
+  save()
+}
 
 fn play(take next: Climb) {
   @climb = next
+  @climbs_played += 1
   @scene = Scene(@climb)
   @suggested_seed = @climb.mountain.seed
   @is_on_title = false
@@ -155,10 +206,15 @@ table cue_for(event: Event) -> sound.Cue? {
 fn announce_camp() {
   if @climb.is_finished() { return sound.play(:summit) }
   sound.play(:camp)
+  if @panel == :which_climb { return }
   toasts.show("Checkpoint saved at {@climb.latest.camp.label}", kind: :success, duration: 3s)
 }
 
-fn save() { @saved.set(Saved { logbook: @climb.logbook() }) }
+fn save() {
+  (own, next) = (@own_save, @climb.logbook())
+  @saved.change(it => it.replace(own, next)) catch OutOfDate(_) { return open_panel(:which_climb) }
+  @own_save = next
+}
 
 pub fn draw(pen: Pen, width: F64, height: F64) {
   @scene.resize(width, height)

@@ -1,7 +1,7 @@
 // Several tabs of one browser, which share its one saved climb.
 import random { Rng }
 import test_tabs { BrowserTab, css, open_tab, wait }
-import ./helpers { checkpoint, hold, logbook_at, open_with, resume_at }
+import ./helpers { as_saved, checkpoint, hold, leave, logbook_at, open_with, readouts, resume_at }
 
 with test_tabs
 
@@ -30,12 +30,15 @@ fn nearly_finished() -> BrowserTab {
 // One tab that's been left at Lycus Foothills, and another that has since saved the summit.
 fn forgotten_and_finished() -> (BrowserTab, BrowserTab) {
   forgotten = resume_at(checkpoint(:foothills))
+  forgotten.hide()
   finished = nearly_finished()
   hold(finished, "up", 1s)
+  forgotten.show()
   (forgotten, finished)
 }
 
 test "R in a forgotten tab asks first, and the saved climb gives the summit picture" {
+  set_time_limit(120s)
   (tab, _) = forgotten_and_finished()
   summit = stored_text(tab)
   tab.press("r")
@@ -82,16 +85,20 @@ fn start_mountain(tab: BrowserTab, seed: Int) {
 test "whatever three tabs do, each replaces only a save that it carried on from or agreed to lose" {
   set_time_limit(180s)
   var rng = random.new(each(1..=4))
-  tabs = List.filled_by(3, _ => resume_at(checkpoint(:foothills)))
-  for tab in tabs { tab.resize(400, 400) }
+  tabs = List.filled_by(3, _ => {
+    tab = resume_at(checkpoint(:foothills))
+    tab.resize(400, 400)
+    tab.hide()
+    tab
+  })
 
   // The save that each tab may replace without asking.
   var own = tabs.map(stored_text)
   for _ in 0..12 {
     index = rng.below(3)
     (tab, move) = (tabs[index], Move.all[rng.below(5)])
+    tab.show()
     wait(100ms * (1 + rng.below(5)))
-    if move == :take_off and not tab.is_visible("Choose a part to leave behind") { continue }
     before = stored_text(tab)
     make(tab, move, edit rng)
     if move == :reload { own[index] = before }
@@ -113,10 +120,195 @@ test "whatever three tabs do, each replaces only a save that it carried on from 
 
     expect not is_asked(tab)
 
-    // A landing would save too, in the middle of another tab's move.
+    // Leaving the tab in flight would pause it.
     if move == :take_off {
       tab.press("r")
       if is_asked(tab) { tab.press("escape") } else { own[index] = stored_text(tab) }
     }
+
+    tab.hide()
   }
+}
+
+test "keeping this climb saves it, and puts the other tab out of date" {
+  set_time_limit(120s)
+  (tab, other) = forgotten_and_finished()
+  tab.press("r")
+  tab.click("Keep this one")
+  expect fresh_offer() == ["Continue from Lycus Foothills"]
+  tab.press("r")
+  expect not is_asked(tab)
+  other.click("Try to carry more")
+  other.click("Go back to Pangboche Crater")
+  expect is_asked(other) and other.is_focused("Use the saved climb")
+  expect fresh_offer() == ["Continue from Lycus Foothills"]
+}
+
+test "letting go of Space answers nothing, and Escape only puts the question off" {
+  set_time_limit(120s)
+  (tab, _) = forgotten_and_finished()
+  tab.key_down("space")
+  wait(1s)
+  expect is_asked(tab)
+  tab.key_repeat("space")
+  tab.key_up("space")
+  expect is_asked(tab) and fresh_offer() == ["See your summit picture"]
+  tab.press("escape")
+  expect not is_asked(tab)
+  tab.press("r")
+  expect is_asked(tab) and fresh_offer() == ["See your summit picture"]
+}
+
+test "a second tab that only continues the climb doesn't put the first out of date" {
+  tab = resume_at(checkpoint(:foothills))
+  other = open_tab("/")
+  other.click("Continue from Lycus Foothills")
+  before = stored_text(tab)
+  hold(tab, "up", 600ms)
+  expect tab.is_visible("Land to leave a part")
+  wait(3s)
+  expect tab.is_visible("Choose a part to leave behind")
+  tab.press("r")
+  expect not is_asked(tab) and stored_text(tab) != before
+}
+
+// Stands in for another tab. A tab that's frozen doesn't hear of a save.
+fn save_elsewhere(tab: BrowserTab, logbook: Logbook, is_heard: Bool = true) {
+  tab.store(:local, "thin-air-ascent", as_saved(logbook), is_heard: is_heard)
+}
+
+test "whichever climb is kept, its checkpoint gives the parts and the charge that it saved" {
+  (answer, mass, charge) =
+    each(("Use the saved climb", "1,660 g", "40%"), ("Keep this one", "1,750 g", "75%"))
+
+  // Both are in the shade, where the charge stays as it was saved.
+  tab = resume_at(checkpoint(:brink, [:radio], spent: 25_000, offset: -23.0))
+  save_elsewhere(tab, logbook_at(checkpoint(:brink, [:cage], spent: 60_000, offset: -23.0)))
+  tab.press("r")
+  tab.click(answer)
+  expect readouts(tab)[3..] == [mass, charge]
+  leave(tab, "Spare battery")
+  tab.press("r")
+  expect readouts(tab)[3..] == [mass, charge] and not is_asked(tab)
+  tab.reload()
+  tab.click("Continue from The Brink")
+  expect readouts(tab)[3..] == [mass, charge]
+}
+
+test "the question holds a hop in the air, and keeping the climb carries on with it" {
+  tab = resume_at(checkpoint(:frost))
+  save_elsewhere(tab, logbook_at(checkpoint(:lava)))
+  hold(tab, "up", 2s)
+  expect is_asked(tab) and readouts(tab)[0] == "10.20 mi"
+  tab.click("Keep this one")
+  wait(500ms)
+  expect readouts(tab)[0] > "10.25 mi"
+}
+
+test "a tab that slept through a save asks all the same, and only replaces the climb that it named" {
+  tab = resume_at(checkpoint(:foothills))
+  save_elsewhere(tab, logbook_at(checkpoint(:lava)), is_heard: false)
+  tab.press("r")
+  expect choices(tab)[0] == "The saved climb Mountain 1, at Lava Falls"
+  save_elsewhere(tab, Climb(42).logbook(), is_heard: false)
+  tab.click("Keep this one")
+  expect choices(tab)[0] == "The saved climb Mountain 42, at Base Camp"
+  save_elsewhere(tab, Climb(43).logbook(), is_heard: false)
+  tab.click("Use the saved climb")
+  expect tab.address() == "/?mountain=43" and readouts(tab)[0] == "0.00 mi"
+}
+
+test "agreeing to start over doesn't give up a climb that's saved in the meantime" {
+  tab = open_with(logbook_at(checkpoint(:lava)))
+  tab.click("New climb")
+  save_elsewhere(tab, logbook_at(checkpoint(:summit)))
+  tab.click("Start over")
+  expect is_asked(tab) and tab.is_focused("Use the saved climb")
+  expect fresh_offer() == ["See your summit picture"]
+}
+
+test "a lone tab isn't asked after its storage has been full, cleared or damaged" {
+  tab = resume_at(checkpoint(:foothills))
+  for is_full in [true, true, false, false] {
+    before = stored_text(tab)
+    tab.set_storage_full(is_full)
+    wait(200ms)
+    tab.press("r")
+    expect not is_asked(tab) and (stored_text(tab) == before) == is_full
+  }
+
+  off_the_mountain = as_saved(logbook_at(checkpoint(:lava, offset: 5000.0)))
+  for text in [none, some("[oops"), some(off_the_mountain[..])] {
+    tab.store(:local, "thin-air-ascent", text)
+    wait(200ms)
+    tab.press("r")
+    expect not is_asked(tab) and fresh_offer() == ["Continue from Lycus Foothills"]
+  }
+}
+
+test "at the summit, choosing another finished climb changes the picture too" {
+  tab = nearly_finished()
+  save_elsewhere(tab, logbook_at(checkpoint(:summit, [:battery, :cage])))
+  hold(tab, "up", 1s)
+  tab.click("Use the saved climb")
+  tab.click("Save the picture")
+  expect test_tabs.becomes_true(5s, () => tab.downloads().size == 1)
+  tab.click("Climb again")
+  tab.click("See your summit picture")
+  tab.click("Save the picture")
+  expect test_tabs.becomes_true(5s, () => tab.downloads().size == 2)
+  is_same_picture = tab.downloads()[0] == tab.downloads()[1]
+  expect is_same_picture
+}
+
+test "after a wreck the question has the focus, and holding Enter down doesn't answer it" {
+  tab = resume_at(checkpoint(:foothills, [:gauge], offset: 11.0))
+  save_elsewhere(tab, logbook_at(checkpoint(:lava)))
+  hold(tab, "up", 3s)
+  wait(7s)
+  expect is_asked(tab) and tab.is_focused("Use the saved climb")
+  tab.press("escape")
+  tab.focus("Back to Lycus Foothills")
+  tab.key_down("enter")
+  tab.key_repeat("enter")
+  tab.key_up("enter")
+  expect is_asked(tab)
+}
+
+test "lifting a finger from Spin doesn't answer or close the question" {
+  tab = test_tabs.open_blank_tab()
+  tab.add_touch_screen()
+  tab.visit("/?mountain=1")
+  tab.set_frame_rate(10)
+  tab.tap("Start the climb")
+  save_elsewhere(tab, logbook_at(checkpoint(:lava)))
+  tab.finger_down("Spin", 30.0, 30.0)
+  wait(500ms)
+  expect is_asked(tab)
+  tab.finger_up()
+  expect is_asked(tab)
+}
+
+test "a checkpoint that the browser didn't get isn't announced as saved" {
+  var logbook = logbook_at(checkpoint(:scarp))
+  logbook.latest.camp = :foothills
+  tab = open_with(logbook)
+  tab.click("Continue from Lycus Foothills")
+  is_out_of_date = each(false, true)
+  if is_out_of_date { save_elsewhere(tab, logbook_at(checkpoint(:lava))) }
+  hold(tab, "up", 600ms)
+  tab.press("escape")
+  expect tab.is_visible("Checkpoint saved at Under the Scarp") == not is_out_of_date
+}
+
+test "a tab whose last save found no room doesn't erase a climb that's been saved since" {
+  tab = resume_at(checkpoint(:foothills))
+  tab.set_storage_full(true)
+  wait(200ms)
+  tab.press("r")
+  tab.set_storage_full(false)
+  save_elsewhere(tab, logbook_at(checkpoint(:summit)))
+  wait(200ms)
+  tab.press("r")
+  expect fresh_offer() == ["See your summit picture"]
 }

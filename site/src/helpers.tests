@@ -32,10 +32,12 @@ pub fn logbook_at(take latest: Checkpoint) -> Logbook {
   Logbook { seed: 1, earlier: [checkpoint(:base)], latest, route: [], ticks: 0, crashes: 0 }
 }
 
+pub fn as_saved(logbook: Logbook) -> Text { "\{\"logbook\":{json.encode(logbook)}}" }
+
 // Opens the title screen in a browser that has this logbook saved.
 pub fn open_with(logbook: Logbook) -> BrowserTab {
   tab = open_blank_tab()
-  tab.store(:local, "thin-air-ascent", "\{\"logbook\":{json.encode(logbook)}}")
+  tab.store(:local, "thin-air-ascent", as_saved(logbook))
   tab.visit("/")
   tab.set_frame_rate(10)
   tab

@@ -9,7 +9,8 @@ pub view Title() {
 
   fn start() {
     chosen = @seed else return
-    if game.saved_climb is some(logbook) {
+    offered = game.saved_climb
+    if offered is some(logbook) {
       detail = if logbook.latest.camp == :summit {
         "Your summit picture will be forgotten, so save it first if you want it."
       } else {
@@ -21,7 +22,7 @@ pub view Title() {
       }
     }
 
-    game.start(chosen)
+    game.start(chosen, offered)
   }
 
   <section class="title-screen">

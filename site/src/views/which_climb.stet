@@ -1,0 +1,30 @@
+// The question that a tab asks when another tab has saved a different climb.
+import ../game
+import ../rules/camp { Camp }
+import ../rules/mountain { Seed }
+import ./panel { Panel }
+
+const question = "Which climb do you want to keep?"
+
+pub view WhichClimbDialog() {
+  <Panel class="which-climb" aria-label={question}>
+    <h2>{question}</h2>
+    <p>"Another tab has saved a different climb, and this browser can only keep one."</p>
+    <ul class="list">
+      if game.stored_climb is some(saved) {
+        <Choice label="The saved climb" seed={saved.seed} camp={saved.latest.camp}/>
+      }
+      <Choice label="This one" seed={game.climb.mountain.seed} camp={game.climb.latest.camp}/>
+    </ul>
+    <footer>
+      <button autofocus disabled={game.stored_climb is none} on.click={game.resume()}>
+        "Use the saved climb"
+      </button>
+      <button on.click={game.keep_this_climb()}>"Keep this one"</button>
+    </footer>
+  </Panel>
+}
+
+view Choice(label: Str, seed: Seed, camp: Camp) {
+  <li><div><strong>{label}</strong><small>"Mountain {seed}, at {camp.label}"</small></div></li>
+}
