@@ -196,6 +196,46 @@ fn promised_hop(climb: Climb, controls: Controls) -> Hop? {
   Hop { top: top_of(line), end: end_of(line), ending: line.ending }
 }
 
+fn real_hop(take climb: Climb, steering: Steering) -> Hop? {
+  play_hop(climb.craft, steering, keys => {
+    _ = climb.tick(keys)
+    climb.craft
+  })
+}
+
+type Color = green | red
+
+// The craft leans at a flag until the clock reaches `second`. Its line should then end `miles` to
+// the right, and so should the hop.
+fn expect_hop(
+  camp: Camp,
+  missing: [Part],
+  steering: Steering,
+  second: Int,
+  color: Color,
+  miles: F64,
+) {
+  var climb = Climb.resume(logbook_at(checkpoint(camp, missing)))
+  hold(edit climb, Controls { steering }, second * 120)
+  hop = promised_hop(climb, Controls { steering }) else panic("there's no line")
+  expect (hop.ending == :resting) == (color == :green)
+  expect ((hop.end.x - climb.craft.position.x) / 30.0).is_near(miles, 0.01)
+  expect real_hop(climb, steering) == hop
+}
+
+test "at Cloud Deck the line moves with the gusts, so the player can pick a moment" {
+  expect_hop(:clouds, [:battery, :solar_wing, :cage], :right, 6, :red, 0.07)
+  expect_hop(:clouds, [:battery, :solar_wing, :cage], :right, 17, :green, 0.89)
+}
+
+test "at Lava Falls the line shows the wreck that the coming gusts will cause" {
+  expect_hop(:lava, [:battery, :solar_wing], :right, 4, :red, 0.30)
+}
+
+test "from the still air at Karzok Crater, the line allows for the gusts below" {
+  expect_hop(:karzok, stripped, :left, 8, :red, -2.04)
+}
+
 // Leaves the craft leaning, partway through winding, or just down from a hop with ↑ still held.
 fn fidget(edit climb: Climb, edit rng: Rng) {
   hold(edit climb, Controls { ..any_controls(edit rng), spins: false }, rng.below(60))
