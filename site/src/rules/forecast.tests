@@ -108,7 +108,7 @@ test "a long hop at Lava Falls is followed to its wreck on the ground" {
     end = end_of(line)
     expect climb.craft.kit.grams == 1440 and climb.craft.kit.charge == 60_000
     expect line.ending is :wrecked(_) or may_glance_off(climb.wind())
-    expect promised_hop(climb, Controls {}) == hop_in_steady_wind(climb, :straight)
+    expect promised_hop(climb, Controls {}) == real_hop(climb, :straight)
     expect (climb.mountain.nearest_ground(end) - end).length() < 1.3
   }
 }
@@ -137,9 +137,7 @@ fn any_stop(mountain: Mountain, edit rng: Rng, past: Camp) -> Climb {
   }
 }
 
-test "in the air, the line peaks and ends where and how the craft does if the wind holds" (
-  seed: Seed,
-) {
+test "in the air, the line peaks and ends where and how the craft does, in any wind" (seed: Seed) {
   mountain = Mountain(seed)
   var rng = random.new(seed)
   for _ in 0..20 {
@@ -149,18 +147,18 @@ test "in the air, the line peaks and ends where and how the craft does if the wi
     controls = any_controls(edit rng)
     line = forecast(climb, controls) else panic("there's no line")
 
-    var craft = copy climb.craft
-    held = Controls { spins: controls.spins and not craft.can_fly() }
-    var top = feet(craft).y
-    while craft.stance == :flying {
-      _ = craft.tick(mountain, held, climb.wind())
-      top = max(top, feet(craft).y)
+    held = Controls { spins: controls.spins and not climb.craft.can_fly() }
+    start = feet(climb.craft).y
+    var top = start
+    while climb.craft.stance == :flying {
+      _ = climb.tick(held)
+      top = max(top, feet(climb.craft).y)
     }
 
-    expect line.ending == craft.stance and end_of(line) == feet(craft)
+    expect line.ending == climb.craft.stance and end_of(line) == feet(climb.craft)
 
     // A craft that's on its way down has no top ahead of it.
-    expect top_of(line) == top or top == feet(climb.craft).y
+    expect top_of(line) == top or top == start
   }
 }
 
@@ -183,24 +181,16 @@ fn play_hop(take craft: Craft, steering: Steering, tick: fn(Controls) -> Craft) 
   Hop { top, end: feet(craft), ending: craft.stance }
 }
 
-fn hop_in_steady_wind(climb: Climb, steering: Steering) -> Hop? {
-  var craft = copy climb.craft
+fn real_hop(take climb: Climb, steering: Steering) -> Hop? {
   play_hop(climb.craft, steering, keys => {
-    _ = craft.tick(climb.mountain, keys, climb.wind())
-    craft
+    _ = climb.tick(keys)
+    climb.craft
   })
 }
 
 fn promised_hop(climb: Climb, controls: Controls) -> Hop? {
   line = try forecast(climb, controls)
   Hop { top: top_of(line), end: end_of(line), ending: line.ending }
-}
-
-fn real_hop(take climb: Climb, steering: Steering) -> Hop? {
-  play_hop(climb.craft, steering, keys => {
-    _ = climb.tick(keys)
-    climb.craft
-  })
 }
 
 type Color = green | red
@@ -252,15 +242,11 @@ test "in still air, the game plays the hop that the line showed, or none if ther
     fidget(edit climb, edit rng)
     if not climb.is_at_stop() { continue }
     controls = any_controls(edit rng)
-    promised = promised_hop(climb, controls)
-    expect promised == play_hop(climb.craft, controls.steering, keys => {
-      _ = climb.tick(keys)
-      climb.craft
-    })
+    expect promised_hop(climb, controls) == real_hop(climb, controls.steering)
   }
 }
 
-test "anywhere on the ground, the line is the hop that the craft makes if the wind holds" (
+test "anywhere on the ground, the line is the hop that the game then plays, in any wind" (
   seed: Seed,
 ) {
   mountain = Mountain(seed)
@@ -270,7 +256,7 @@ test "anywhere on the ground, the line is the hop that the craft makes if the wi
     fidget(edit climb, edit rng)
     if not climb.is_at_stop() { continue }
     controls = any_controls(edit rng)
-    hop = hop_in_steady_wind(climb, controls.steering)
+    hop = real_hop(climb, controls.steering)
 
     // A takeoff isn't a hop.
     expect promised_hop(climb, controls) == if climb.craft.can_fly() { none } else { hop }
