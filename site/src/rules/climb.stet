@@ -84,10 +84,21 @@ pub fn Climb.camp(self) -> Camp? { @mountain.camp_at(@footing()) }
 // The camp that this part of the mountain leads up to.
 pub fn Climb.goal(self) -> Camp { @mountain.camp_ahead(@footing()) }
 
-// Gusts come and go, and blow both ways.
-pub fn Climb.wind(self) -> F64 {
-  time = F64(@ticks) / F64(ticks_per_second) + F64(@mountain.seed)
-  @goal().gusts * (2.6 * (0.37 * time).sin() + 1.4 * (1.1 * time).sin())
+pub fn Climb.wind(self) -> F64 { @wind_ahead(@craft, 0) }
+
+// The wind that a craft would meet where it is, this many ticks from now. Gusts come and go, and
+// blow both ways.
+pub fn Climb.wind_ahead(self, craft: Craft, ticks: Size) -> F64 {
+  time = F64(@ticks + ticks) / F64(ticks_per_second) + F64(@mountain.seed)
+  stage = @mountain.camp_ahead(craft.footing(@mountain))
+  stage.gusts * (2.6 * (0.37 * time).sin() + 1.4 * (1.1 * time).sin())
+}
+
+// The wind that's foreseen is the one that blows when the craft gets there.
+pub proof fn wind_comes_as_foreseen(now: Climb, later: Climb, ticks: Size) {
+  require identical(later.mountain, now.mountain) and later.ticks == now.ticks + ticks
+
+  claim identical(later.wind(), now.wind_ahead(later.craft, ticks))
 }
 
 pub fn Climb.tick(edit self, controls: Controls) -> Event? {
@@ -100,6 +111,7 @@ pub fn Climb.tick(edit self, controls: Controls) -> Event? {
     identical(self, old self) and result is none
   } else {
     identical((@craft, result), ticked(old @craft, @mountain, controls, old @wind()))
+      and @ticks == old @ticks + 1
   }
 
   // The checkpoint is either left alone, or it holds just what the craft has now.

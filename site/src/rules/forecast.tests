@@ -97,17 +97,13 @@ test "the line goes as soon as the camera is left" {
   expect forecast(climb, Controls {}) is none
 }
 
-// Some of these winds, if they held, would glance the craft off the next cliff and slow it enough
-// to land. README.md has the question that this raises.
-fn may_glance_off(wind: F64) -> Bool { 4.4 < wind < 5.3 }
-
 test "a long hop at Lava Falls is followed to its wreck on the ground" {
   for second in 0..60 {
     climb = settled(:lava, [:battery, :solar_wing], 60, ticks: second * 120)
     line = line_of(climb)
     end = end_of(line)
     expect climb.craft.kit.grams == 1440 and climb.craft.kit.charge == 60_000
-    expect line.ending is :wrecked(_) or may_glance_off(climb.wind())
+    expect line.ending is :wrecked(_)
     expect promised_hop(climb, Controls {}) == real_hop(climb, :straight)
     expect (climb.mountain.nearest_ground(end) - end).length() < 1.3
   }

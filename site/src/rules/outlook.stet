@@ -60,11 +60,17 @@ pub type Forecast { pub readonly path: List<Vector>, pub readonly ending: Stance
   // No line stops while the craft is still moving.
   claim @ending is :resting | :wrecked(_)
 
-// Flies a copy of the craft in the wind that's blowing now. On the ground this shows the hop that
+// Flies a copy of the craft through the gusts that are to come. On the ground this shows the hop that
 // holding the rotors on would give. In thick air it shows where the craft would come down with its
 // rotors off, since they're only ever tapped there.
 pub fn forecast(climb: Climb, controls: Controls) -> Forecast? {
   claim if result is not none { climb.craft.kit.has(:camera) }
+
+  // Each tick, on the ground or in the air, has the wind of its own place and time.
+  claim before Craft.tick(flown, mountain, _, gust) {
+    identical(mountain, climb.mountain)
+      and identical(gust, climb.wind_ahead(flown, Craft.tick.calls.size))
+  }
 
   // Winding and flying together are never followed for more than two minutes.
   spec two_minutes = 2 * 60 * physics.ticks_per_second
@@ -78,13 +84,13 @@ pub fn forecast(climb: Climb, controls: Controls) -> Forecast? {
 
   var craft = copy climb.craft, ticks_left = horizon_ticks
   if not craft.kit.has(:camera) or climb.is_finished() { return none }
-  wind = climb.wind()
   match craft.stance {
     :resting if craft.can_fly() => return none
     :resting => while craft.stance == :resting {
       invariant ticks_left >= 0 and Craft.tick.calls.size == horizon_ticks - ticks_left
 
       if ticks_left == 0 { return none }
+      wind = climb.wind_ahead(craft, horizon_ticks - ticks_left)
       ticks_left -= 1
       _ = craft.tick(climb.mountain, Controls { ..controls, spins: true }, wind)
 
@@ -104,6 +110,7 @@ pub fn forecast(climb: Climb, controls: Controls) -> Forecast? {
     invariant ticks_left >= 0 and Craft.tick.calls.size == horizon_ticks - ticks_left
 
     if ticks_left == 0 { return none }
+    wind = climb.wind_ahead(craft, horizon_ticks - ticks_left)
     ticks_left -= 1
     _ = craft.tick(climb.mountain, Controls { spins }, wind)
     if craft.stance != :flying { break }
