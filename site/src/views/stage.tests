@@ -1,8 +1,8 @@
 // These read the picture itself. At rest in a 1280 by 800 window, a world unit is 800 / 38 pixels,
 // and the craft's middle is 6 units left of the center and 2.48 units below it.
 import test_tabs { BrowserTab, TestColor, css, wait }
-import ../helpers { checkpoint, hold, leave, logbook_at, resume_at }
-import ../rules/climb { Climb }
+import ../helpers { checkpoint, hold, leave, logbook_at, readouts, resume_at }
+import ../rules/climb { Checkpoint, Climb }
 import ../rules/craft { Controls }
 import ../rules/kit { Kit }
 import ../rules/outlook
@@ -72,11 +72,15 @@ test "the line leans with the key that's held" {
 
 fn is_red(color: TestColor) -> Bool { color == TestColor { r: 255, g: 77, b: 94, a: 255 } }
 
-// The pause lets the view settle without the craft charging.
 fn stripped_at_pangboche(percent: u16) -> BrowserTab {
   missing = [Part.battery, :solar_wing, :cage, :stabilizer, :gauge, :radio]
   spent = (60 - percent) * 1000
-  tab = resume_at(checkpoint(:pangboche, missing, spent: spent))
+  settled_at(checkpoint(:pangboche, missing, spent: spent))
+}
+
+// The pause lets the view settle without the craft charging.
+fn settled_at(start: Checkpoint) -> BrowserTab {
+  tab = resume_at(start)
   tab.press("p")
   wait(settling_time)
   tab.click("Carry on")
@@ -120,6 +124,24 @@ test "the dashed line is at the craft's reach, and rises when a part is left" {
   leave(tab, "Roll cage")
   wait(200ms)
   expect shows_line_at(tab, light) and not shows_line_at(tab, heavy)
+}
+
+// Whether there are letters just under the dashed line, in the 20 pixels to the right of `x`.
+fn shows_letters(tab: BrowserTab, x: F64, height: F64) -> Bool {
+  List
+    .filled_by(20, step => x + F64(step) / unit)
+    .any(along => color_near_craft(tab, along, height - 1.3 - 2.5 / unit).b > 170)
+}
+
+// The label's middle is 14 units from the craft, and only the longer one reaches 17.5.
+test "the dashed line has its longer label until the charge stops, at the same height" {
+  start = checkpoint(:pangboche, [:battery], spent: 32_000)
+  height = outlook.reach(start.kit, 375.0)
+  tab = settled_at(start)
+  expect shows_line_at(tab, height) and shows_letters(tab, 17.5, height)
+  wait(2s)
+  expect readouts(tab)[4] == "60%" and shows_line_at(tab, height)
+  expect shows_letters(tab, 14.0, height) and not shows_letters(tab, 17.5, height)
 }
 
 // The arrow is five units from the craft, somewhere up and to the right.
