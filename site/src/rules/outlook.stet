@@ -60,9 +60,9 @@ pub type Forecast { pub readonly path: List<Vector>, pub readonly ending: Stance
   // No line stops while the craft is still moving.
   claim @ending is :resting | :wrecked(_)
 
-// Flies a copy of the craft through the gusts that are to come. On the ground this shows the hop that
-// holding the rotors on would give. In thick air it shows where the craft would come down with its
-// rotors off, since they're only ever tapped there.
+// Flies a copy of the craft through the gusts that are to come. On the ground this shows the hop
+// that holding the rotors on would give. In thick air it shows where the craft would come down with
+// its rotors off, since they're only ever tapped there.
 pub fn forecast(climb: Climb, controls: Controls) -> Forecast? {
   claim if result is not none { climb.craft.kit.has(:camera) }
 
