@@ -37,6 +37,10 @@ fn tag(pen: Pen, text: Str, x: F64, y: F64) {
 
 // The craft can get onto any ledge that's a little way under this line.
 fn reach_line(pen: Pen, lens: Lens, climb: Climb) {
+  // The height is for full batteries, so it's promised outright just when they are.
+  spec is_charged = climb.craft.kit.charge == climb.craft.kit.capacity()
+  claim before write(text: words) { (words == "Highest you can get") == is_charged }
+
   craft = climb.craft
   top = craft.height() + outlook.reach(craft.kit, craft.height())
   (x, y) = lens.to_screen(Vector { x: craft.position.x, y: top })
