@@ -28,9 +28,11 @@ fn camp_names(pen: Pen, lens: Lens, climb: Climb) {
   }
 }
 
-fn tag(pen: Pen, text: Str, x: F64, y: F64) {
+// A tag moves left if it would run off the screen.
+fn tag(pen: Pen, lens: Lens, text: Str, middle: F64, y: F64) {
   pen.font = paint.font(12)
   width = pen.measure_text(text).width + 16.0
+  x = min(middle, lens.width - 24.0 - width / 2.0)
   box(pen, "rgb(28 14 26 / 0.78)", x - width / 2.0, y - 11.0, width, 22.0, corner: 11.0)
   write(pen, text, x, y + 4.0, size: 12)
 }
@@ -47,7 +49,9 @@ fn reach_line(pen: Pen, lens: Lens, climb: Climb) {
   pen.set_line_dash([8.0, 8.0])
   line(pen, "rgb(255 244 230 / 0.6)", 1.5, [(x - 2.0 * lens.scale(), y), (lens.width, y)])
   pen.set_line_dash(List<F64>())
-  tag(pen, "Highest you can get", min(x + 14.0 * lens.scale(), lens.width - 90.0), y)
+  is_low = craft.kit.charge < craft.kit.capacity()
+  label = if is_low { "Highest you can get once charged" } else { "Highest you can get" }
+  tag(pen, lens, label, x + 14.0 * lens.scale(), y)
 }
 
 fn expected_path(pen: Pen, lens: Lens, forecast: outlook.Forecast) {
