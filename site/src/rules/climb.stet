@@ -14,7 +14,14 @@ const route_spacing = 1.5
 pub data Waypoint is Json { x: F64, y: F64, is_hop: Bool = false }
 
 // The kit has both the parts on the craft and those on the ground, so a checkpoint restores both.
-pub data Checkpoint is Json { camp: Camp, kit: Kit, x: F64, route_size: Size }
+pub data Checkpoint is Json {
+  camp: Camp,
+  kit: Kit,
+  x: F64,
+  route_size: Size,
+  // The clock when the camp first became a checkpoint. Base camp has none, and nor do older saves.
+  arrival_ticks: Size? = none,
+}
 
 // All that's needed to carry on another day.
 pub data Logbook is Json {
@@ -124,6 +131,13 @@ pub fn Climb.tick(edit self, controls: Controls) -> Event? {
     identical(@earlier, old @checkpoints())
   }
 
+  // A camp keeps the clock that it was first reached at.
+  claim if @latest.camp == old @latest.camp {
+    @latest.arrival_ticks == old @latest.arrival_ticks
+  } else {
+    @latest.arrival_ticks == @ticks
+  }
+
   // Landing at a camp or leaving it saves one, unless a higher camp has been reached.
   claim if result is some(:landed | :took_off | :hopped)
       and @mountain.camp_at(@footing()) is some(camp) {
@@ -202,7 +216,15 @@ fn Climb.extend_route(edit self, is_turning_point: Bool = false) {
 fn Climb.save_if_at_camp(edit self) {
   camp = @camp() else return
   if Int(camp) < Int(@latest.camp) { return }
-  saved = Checkpoint { camp, kit: @craft.kit, x: @footing(), route_size: @route.size }
+  arrival_ticks = if camp == @latest.camp { @latest.arrival_ticks } else { some(@ticks) }
+  saved = Checkpoint {
+    camp,
+    kit: @craft.kit,
+    x: @footing(),
+    route_size: @route.size,
+    arrival_ticks,
+  }
+
   if camp != @latest.camp { @earlier.push(@latest) }
   @latest = saved
 }

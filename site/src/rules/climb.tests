@@ -55,6 +55,33 @@ test "going back to a lower camp forgets the higher ones, but landing at it does
   expect climb.checkpoints().map(saved => saved.camp) == [:base, :foothills]
 }
 
+test "a camp keeps the clock of its first landing, until the climb goes back below it" {
+  var climb = Climb(1)
+  run(edit climb, 5)
+  land_at_camp(edit climb, :foothills)
+  first = climb.ticks
+  run(edit climb, 1, spinning)
+  land_at_camp(edit climb, :foothills)
+  land_at_camp(edit climb, :scarp)
+  expect climb.checkpoints().map(saved => saved.arrival_ticks) == [none, first, climb.ticks]
+  climb.go_back_to(1)
+  climb = Climb.resume(json.decode<Logbook>(json.encode(climb.logbook())))
+  expect climb.latest.arrival_ticks == first
+  climb.go_back_to(0)
+  land_at_camp(edit climb, :foothills)
+  expect climb.latest.arrival_ticks == climb.ticks and climb.ticks > first
+}
+
+test "a save from before camps had clocks opens, and landing there again doesn't make one up" {
+  kit = `{"pieces":[],"grams":1800,"charge":100000}`
+  latest = "\{\"camp\":\"scarp\",\"kit\":{kit},\"x\":{Mountain(1).flag(:scarp).x},\"route_size\":0}"
+  text = `{"seed":1,"earlier":[],"route":[],"ticks":6000,"crashes":0,"latest":` + latest + "}"
+  var climb = Climb.resume(json.decode<Logbook>(text))
+  land_at_camp(edit climb, :scarp)
+  land_at_camp(edit climb, :brink)
+  expect climb.checkpoints().map(saved => saved.arrival_ticks) == [none, climb.ticks]
+}
+
 // Lets the craft fall from just above a camp's height. It may come to rest on the pad, on the slope
 // beyond it, or at the foot of the cliff before it. Returns the ground that it then touches.
 fn drop_near(edit climb: Climb, camp: Camp, offset: F64) -> Vector? {
