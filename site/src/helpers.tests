@@ -2,10 +2,10 @@
 import json
 import test_tabs { BrowserTab, css, open_blank_tab, open_tab, wait }
 import ./rules/camp { Camp }
-import ./rules/climb { Checkpoint, Logbook }
+import ./rules/climb { Checkpoint, Climb, Logbook }
 import ./rules/kit { Kit }
-import ./rules/mountain { Mountain }
-import ./rules/part { Part }
+import ./rules/mountain { Mountain, Seed }
+import ./rules/part { Part, removable_parts }
 
 pub fn new_climb() -> BrowserTab {
   tab = open_tab("/?mountain=1")
@@ -31,6 +31,30 @@ pub fn checkpoint(
 pub fn logbook_at(take latest: Checkpoint) -> Logbook {
   Logbook { seed: 1, earlier: [checkpoint(:base)], latest, route: [], ticks: 0, crashes: 0 }
 }
+
+table kept_for(grams: Int) -> List<Part> {
+  870  => [:camera]
+  980  => [:rear_leg, :front_leg]
+  1050 => [:camera, :rear_leg, :front_leg]
+  else => panic("no craft of that mass is known")
+}
+
+// A climb that reached the summit with this mass, after this many seconds.
+pub fn finished(seed: Seed, grams: Int, seconds: F64, crashes: Size = 0) -> Logbook {
+  mountain = Mountain(seed)
+  var logbook = Climb(seed).logbook(), kit = Kit()
+  for index, part in removable_parts {
+    if not kept_for(grams).has(part) { _ = kit.discard(part, mountain.flag(Camp.all[index + 1]).x) }
+  }
+
+  ticks = ticks_in(seconds)
+  x = mountain.flag(:summit).x
+  logbook.earlier = [logbook.latest]
+  logbook.latest = Checkpoint { camp: :summit, kit, x, route_size: 0, arrival_ticks: ticks }
+  Logbook { ..logbook, ticks, crashes }
+}
+
+pub fn ticks_in(seconds: F64) -> Size { (seconds * 120.0).round().to_int() else panic("no time") }
 
 pub fn as_saved(logbook: Logbook) -> Text { "\{\"logbook\":{json.encode(logbook)}}" }
 

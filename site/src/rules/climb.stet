@@ -46,6 +46,10 @@ pub fn Logbook.is_sound(self) -> Bool {
     and max(@ticks, @crashes) <= largest_saved_count
 }
 
+pub fn Logbook.is_finished(self) -> Bool { @latest.camp == :summit }
+pub fn Logbook.grams(self) -> Int { @latest.kit.grams }
+pub fn Logbook.seconds(self) -> Int { @ticks / ticks_per_second }
+
 pub fn Logbook.has_its_route(self) -> Bool {
   @latest.route_size <= @route.size and are_in_route_order(@earlier, @latest)
 }
