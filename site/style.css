@@ -189,12 +189,26 @@ button.part {
   animation: appear 2.6s;
 
   h1 { margin: 0; font-size: 1.5rem; color: inherit }
-  canvas { width: min(100%, max(100dvh - 9.5rem, 16rem) * 1.6); height: auto; border-radius: var(--radius); box-shadow: 0 0 0 1px rgb(255 244 230 / 0.18) }
+  canvas { width: min(100%, max(100dvh - 12.5rem, 16rem) * 1.6); height: auto; border-radius: var(--radius); box-shadow: 0 0 0 1px rgb(255 244 230 / 0.18) }
   footer { display: flex; flex-wrap: wrap; justify-content: center; gap: 0.5rem }
   p { margin: 0 0 0.4rem }
   ul { margin: 0; padding-left: 1.2rem; color: var(--faded) }
   li { margin: 0 }
 }
+
+.records {
+  display: flex;
+  flex-wrap: wrap;
+  justify-content: center;
+  gap: 0.4rem 2rem;
+  outline: none;
+
+  p { margin: 0 }
+  .record, .left-out { display: flex; flex-wrap: wrap; align-items: baseline; justify-content: center; gap: 0.2rem 0.6rem }
+  .left-out { width: 100%; color: var(--amber); text-align: center }
+}
+
+.summit:has(.left-out) canvas { max-width: calc(max(100dvh - 15rem, 16rem) * 1.6) }
 
 /* Where the picture is large enough to read, its words are repeated only for screen readers. */
 @media (min-width: 700px) and (min-height: 560px) {

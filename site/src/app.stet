@@ -9,6 +9,7 @@ import ./views/toolbar { HelpDialog, Toolbar }
 import ./game
 import ./input
 import ./sound
+import ./summit_book
 import ./views/instruments { Instruments }
 import ./views/tray { DiscardDialog, Tray }
 import ./views/summit { Summit }
@@ -17,8 +18,8 @@ import ./views/stage { Stage }
 import ./views/title { Title }
 import ./views/which_climb { WhichClimbDialog }
 
-// Nothing goes around the check that `game.save` makes for another tab's climb.
-claim never uses Storage.set except [game.save, sound.toggle]
+// Nothing goes around the checks that are made for another tab's climb, or for its records.
+claim never uses Storage.set except [game.save, sound.toggle, summit_book.enter]
 
 view Page() {
   <main class="dark" on.keydown={press(event)} on.keyup={release(event)}>

@@ -15,6 +15,7 @@ import ./rules/part { Part }
 import ./rules/physics { tick_seconds }
 import ./rules/radio
 import ./sound
+import ./summit_book
 
 data Saved is Json { logbook: Logbook? = none }
 
@@ -94,6 +95,8 @@ live weight_limit = outlook.weight_limit(@goal, @capacity)
 pub live signal = radio.signal(@climb, @weight_limit)
 pub live tip = advice(@climb, @weight_limit)
 
+task open_summit_book { summit_book.read_again() }
+
 fn linked_seed() -> Seed? { Seed.of(try (try router.query("mountain")).to_int()) }
 pub fn random_seed() -> Seed { 1 + Random.below(99_999) }
 
@@ -121,6 +124,7 @@ pub fn keep_this_climb() {
 }
 
 fn play(take next: Climb) {
+  summit_book.read_again()
   @climb = next
   @climbs_played += 1
   @scene = Scene(@climb)
@@ -193,6 +197,7 @@ fn tick() {
   @scene.show(event, @climb)
   if cue_for(event) is some(cue) { sound.play(cue) }
   if event == :crashed or (@climb.camp() is not none and event is not :bumped(_)) { save() }
+  if @climb.is_finished() { summit_book.enter(@climb.logbook()) }
   if @climb.latest.camp != last_camp { announce_camp() }
 }
 

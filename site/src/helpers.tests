@@ -1,6 +1,7 @@
 // Ways for page tests to begin partway up mountain 1.
 import json
 import test_tabs { BrowserTab, css, open_blank_tab, open_tab, wait }
+import ./rules/book { Records }
 import ./rules/camp { Camp }
 import ./rules/climb { Checkpoint, Climb, Logbook }
 import ./rules/kit { Kit }
@@ -72,6 +73,43 @@ pub fn resume_at(take latest: Checkpoint) -> BrowserTab {
   tab.click(css(".title-screen > button"))
   tab
 }
+
+// Stands in for another tab that enters these climbs in the summit book.
+pub fn put_in_book(tab: BrowserTab, heaviest: Logbook, fastest: Logbook, is_heard: Bool = true) {
+  key = "thin-air-ascent-book/{heaviest.seed}"
+  tab.store(:local, key, Records { heaviest, fastest }.text(), is_heard: is_heard)
+}
+
+// This is `finished`, but still one short hop from its end, which brings the clock to about its
+// time.
+pub fn nearly(take logbook: Logbook) -> Logbook {
+  logbook.latest.camp = :pangboche
+  logbook.ticks -= 24
+  logbook
+}
+
+// The craft of a `nearly` finished climb is already on the summit's pad, so any hop ends it.
+pub fn last_hop(tab: BrowserTab) {
+  hold(tab, "up", 200ms)
+  wait(200ms)
+}
+
+// Saves the climb just short of the summit, as another tab would, and then finishes it in this one.
+pub fn finish(tab: BrowserTab, logbook: Logbook) {
+  tab.store(:local, "thin-air-ascent", as_saved(nearly(logbook)))
+  tab.visit("/")
+  tab.click("Continue from Pangboche Crater")
+  last_hop(tab)
+}
+
+pub fn blank_tab() -> BrowserTab {
+  tab = open_blank_tab()
+  tab.set_frame_rate(10)
+  tab
+}
+
+// The records on the summit screen.
+pub fn records_shown(tab: BrowserTab) -> List<Text> { tab.texts(css(".summit .record")) }
 
 pub fn hold(tab: BrowserTab, key: Str, time: Duration) {
   tab.key_down(key)

@@ -39,7 +39,7 @@ pub fn Records.holder(self, category: Category) -> read Logbook {
 pub fn Records.has(self, climb: Logbook) -> Bool { @heaviest == climb or @fastest == climb }
 
 // What a mountain's records become when a climb is entered, or none if it takes neither.
-fn improved(records: Records?, climb: Logbook) -> Records? {
+fn improved(records: read Records?, climb: Logbook) -> Records? {
   before = records else return Records { heaviest: climb, fastest: climb }
   is_heavier = Category.heaviest.score(climb) > Category.heaviest.score(before.heaviest)
   is_faster = Category.fastest.score(climb) > Category.fastest.score(before.fastest)

@@ -1,5 +1,5 @@
-// The story of a climb in words and figures, for the summit picture.
-import ./climb { Climb }
+// The story of a climb in words and figures, for the summit picture and the summit book.
+import ./climb { Climb, Logbook }
 import ./kit { Piece }
 import ./mountain { units_per_mile }
 import ./part { removable_parts }
@@ -18,10 +18,18 @@ pub fn height_of(piece: Piece, climb: Climb) -> Text {
   "{(climb.mountain.ground_at(piece.x) / units_per_mile).abs().to_fixed(1)} mi"
 }
 
+fn clock(seconds: Int) -> Text { "{seconds / 60}:{(seconds % 60).zero_pad(2)}" }
+
 pub fn totals(climb: Climb) -> Text {
-  time = "{climb.seconds() / 60}:{(climb.seconds() % 60).zero_pad(2)}"
+  time = clock(climb.seconds())
   crashes = climb.crashes.with_noun("crash", "crashes")
   "{climb.craft.kit.grams.with_commas()} g carried to the top in {time}, with {crashes}."
+}
+
+// A record's mass, time and crashes.
+pub fn figures(record: Logbook) -> Text {
+  crashes = record.crashes.with_noun("crash", "crashes")
+  "{record.grams().with_commas()} g · {clock(record.seconds())} · {crashes}"
 }
 
 pub fn kept(climb: Climb) -> Text {

@@ -5,6 +5,7 @@ import widgets/toasts
 import ../draw/poster
 import ../game
 import ../rules/report
+import ./records { MountainRecords }
 
 // The picture has twice the pixels that it's laid out in, so it's sharp when it's saved.
 const sharpness = 2.0
@@ -12,6 +13,7 @@ const sharpness = 2.0
 pub view Summit() {
   <section class="summit" aria-label="The summit">
     <h1>"You reached the summit"</h1>
+    <MountainRecords/>
     <canvas
       id="poster"
       width={poster.width * sharpness}

@@ -1,0 +1,47 @@
+// The summit book that the browser keeps. Each mountain has a key to itself, so a tab never writes
+// another mountain's records, or the saved climb.
+import storage
+import ./rules/book { Book, Records }
+import ./rules/climb { Logbook }
+import ./rules/mountain { Seed }
+
+const key_prefix = "thin-air-ascent-book/"
+
+pub var book = Book {}
+
+// What each mountain's key held when it was last read.
+var texts = Map<Seed, Text>()
+
+// The climb that the browser was last found to have no room for.
+pub var without_room: Logbook? = none
+
+live other_tabs = storage.watch(key_prefix, on.outside_change: read_again())
+
+fn key_of(seed: Seed) -> Text { "{key_prefix}{seed}" }
+fn seed_in(key: Str) -> Seed? { Seed.of(try (try key.strip_prefix(key_prefix)).to_int()) }
+
+// A tab that was asleep may not have heard of a change. Only the mountains that have changed are
+// decoded, since a full book is megabytes.
+pub fn read_again() {
+  var found = Map<Seed, Text>()
+  for seed in Storage.keys(:local).filter_map(key => seed_in(key)) {
+    text = Storage.get(:local, key_of(seed)) else continue
+    if @texts.get(seed) != text {
+      _ = @book.mountains.swap_remove(seed)
+      if Records.from_text(seed, text) is some(records) { @book.mountains[seed] = records }
+    }
+
+    found[seed] = text
+  }
+
+  @book.mountains.retain((seed, _) => found.has(seed))
+  @texts = found
+}
+
+pub fn enter(climb: Logbook) {
+  read_again()
+  :takes(records) = @book.verdict(climb) else return
+  is_written = Storage.set(:local, key_of(climb.seed), records.text())
+  @without_room = if is_written { none } else { some(climb) }
+  read_again()
+}
