@@ -95,7 +95,10 @@ live weight_limit = outlook.weight_limit(@goal, @capacity)
 pub live signal = radio.signal(@climb, @weight_limit)
 pub live tip = advice(@climb, @weight_limit)
 
-task open_summit_book { summit_book.read_again() }
+task open_summit_book {
+  summit_book.read_again()
+  if @stored_climb is some(logbook) and summit_book.is_due(logbook) { summit_book.enter(logbook) }
+}
 
 fn linked_seed() -> Seed? { Seed.of(try (try router.query("mountain")).to_int()) }
 pub fn random_seed() -> Seed { 1 + Random.below(99_999) }

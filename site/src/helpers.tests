@@ -55,6 +55,13 @@ pub fn finished(seed: Seed, grams: Int, seconds: F64, crashes: Size = 0) -> Logb
   Logbook { ..logbook, ticks, crashes }
 }
 
+// The same climb, as the game saved it before there was a summit book.
+pub fn without_clocks(take logbook: Logbook) -> Logbook {
+  for edit saved in logbook.earlier { saved.arrival_ticks = none }
+  logbook.latest.arrival_ticks = none
+  logbook
+}
+
 pub fn ticks_in(seconds: F64) -> Size { (seconds * 120.0).round().to_int() else panic("no time") }
 
 pub fn as_saved(logbook: Logbook) -> Text { "\{\"logbook\":{json.encode(logbook)}}" }

@@ -40,8 +40,21 @@ pub fn read_again() {
 
 pub fn enter(climb: Logbook) {
   read_again()
+
+  // The mark goes first, so an old climb that's been in the book never comes back by itself.
+  is_ready = not is_due(climb) or Storage.set(:local, mark_of(climb), "entered")
   :takes(records) = @book.verdict(climb) else return
-  is_written = Storage.set(:local, key_of(climb.seed), records.text())
+  is_written = is_ready and Storage.set(:local, key_of(climb.seed), records.text())
   @without_room = if is_written { none } else { some(climb) }
   read_again()
 }
+
+// Whether this climb was finished before there was a book, and has yet to be entered. Only such a
+// climb has no clock at its summit.
+pub fn is_due(climb: Logbook) -> Bool {
+  climb.is_finished()
+    and climb.latest.arrival_ticks is none
+    and Storage.get(:local, mark_of(climb)) is none
+}
+
+fn mark_of(climb: Logbook) -> Text { "thin-air-ascent-old-climb/{climb.seed}/{climb.ticks}" }

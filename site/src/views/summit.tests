@@ -1,5 +1,5 @@
 import test_tabs { BrowserTab, TestColor, css, wait }
-import ../helpers { checkpoint, hold, logbook_at, open_with, readouts }
+import ../helpers { checkpoint, finished, hold, logbook_at, open_with, readouts }
 import ../rules/camp { Camp }
 import ../rules/climb { Climb, Logbook, Waypoint }
 import ../rules/craft { Controls }
@@ -55,7 +55,7 @@ test "the lowest piece has the first card, and is missing from the craft's portr
 
   // The portrait's middle is at (1462, 204), and it has 40 pixels to a unit.
   expect color_in_picture(tab, 1462.0, 206.0) == TestColor { r: 233, g: 169, b: 44, a: 255 }
-  expect color_in_picture(tab, 1462.0 - 39.0, 197.0).g < 120
+  expect color_in_picture(tab, 1462.0 - 39.0, 201.0).g < 120
 }
 
 test "the picture marks each piece where it was left, and draws the route" {
@@ -103,7 +103,8 @@ test "the last hop ends the climb, and an earlier camp opens it again" {
 }
 
 test "a new climb doesn't wipe the summit picture without asking" {
-  tab = finished_climb()
+  // This climb isn't in the summit book.
+  tab = picture_of(finished(1, 980, 379.0))
   tab.click("Climb again")
   tab.click("New climb")
   expect tab.is_visible("Start a new climb?")

@@ -3,6 +3,7 @@ import icons { Icon }
 import widgets/dialog
 import ../game
 import ../rules/mountain { Seed }
+import ../summit_book
 
 pub view Title() {
   var seed: Seed? = game.suggested_seed
@@ -11,7 +12,10 @@ pub view Title() {
     chosen = @seed else return
     offered = game.saved_climb
     if offered is some(logbook) {
-      detail = if logbook.latest.camp == :summit {
+      summit_book.read_again()
+      detail = if summit_book.book.has(logbook) {
+        "Your summit picture stays in the summit book."
+      } else if logbook.latest.camp == :summit {
         "Your summit picture will be forgotten, so save it first if you want it."
       } else {
         "Your climb to {logbook.latest.camp.label} will be forgotten."
