@@ -236,6 +236,21 @@ dialog.discard {
 }
 
 dialog.camps, dialog.which-climb { width: 26rem; p { color: var(--faded) } }
+dialog.book {
+  width: 52rem;
+
+  > header { display: flex; align-items: center; justify-content: space-between }
+  h2 { margin: 0 }
+  > p { color: var(--faded) }
+  tr { --row-background: #26151f }
+  thead th { background: #26151f }
+  button.record { color: var(--cream); font-variant-numeric: tabular-nums }
+  button.record svg { color: var(--amber) }
+}
+
+/* A record's picture fills the window, as it did at the summit. */
+dialog.summit { position: fixed; width: auto; height: auto; max-width: none; max-height: none; margin: 0; border: 0; border-radius: 0; animation: none; > * { margin: 0 } footer { padding: 0 } }
+
 dialog.help { width: 33rem; ul { display: grid; gap: 0.5rem; padding: 0; list-style: none } li { margin: 0 } b { color: var(--amber) } }
 
 .toast { border-color: var(--mint); background: #26151f; color: var(--cream) }
@@ -282,6 +297,11 @@ dialog.help { width: 33rem; ul { display: grid; gap: 0.5rem; padding: 0; list-st
   .toolbar { display: grid; grid-template-columns: auto auto }
   .tray { width: 100%; margin-left: 0 }
   .pad { grid-area: pad; padding: 0.3rem 0.3rem 0.6rem }
+}
+
+/* One more row would push the title over the craft, or off the screen. */
+@media (orientation: portrait), (max-height: 560px) {
+  .book-place { position: absolute; top: 0.75rem; right: 0.75rem }
 }
 
 @media (orientation: portrait) {

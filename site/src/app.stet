@@ -3,6 +3,7 @@ import widgets/dialog
 import widgets/toasts
 import widgets/tooltips
 import ./commands
+import ./views/book { BookDialog }
 import ./views/camps { CampsDialog }
 import ./views/notices { Radio, Tip }
 import ./views/toolbar { HelpDialog, Toolbar }
@@ -36,6 +37,7 @@ view Page() {
       some(:camps) => <CampsDialog/>
       some(:help) => <HelpDialog/>
       some(:which_climb) => <WhichClimbDialog/>
+      some(:book) => <BookDialog/>
       none => {}
     }
     <dialog.ConfirmDialog/>

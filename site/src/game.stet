@@ -76,7 +76,7 @@ pub var climbs_played = 0
 pub var is_on_title = true
 
 // The game is paused while a panel is open.
-pub type Panel = discard(Part) | camps | help | which_climb
+pub type Panel = discard(Part) | camps | help | which_climb | book
 pub var panel: Panel? = none
 
 var scene = Scene(@climb)
@@ -158,6 +158,11 @@ pub fn open_panel(next: Panel) {
   input.release_all()
   @climb.unwind()
   @panel = next
+}
+
+pub fn open_book() {
+  summit_book.read_again()
+  open_panel(:book)
 }
 
 pub fn close_panel() { @panel = none }

@@ -118,6 +118,12 @@ pub fn blank_tab() -> BrowserTab {
 // The records on the summit screen.
 pub fn records_shown(tab: BrowserTab) -> List<Text> { tab.texts(css(".summit .record")) }
 
+// The mountains in the open summit book.
+pub fn listed(tab: BrowserTab) -> List<Int> {
+  names = tab.texts(css(".book tbody strong"))
+  names.map(name => name.replace("Mountain ", "").to_int() else panic("not a number"))
+}
+
 pub fn hold(tab: BrowserTab, key: Str, time: Duration) {
   tab.key_down(key)
   wait(time)

@@ -74,5 +74,8 @@ pub view Title() {
         "The same number always gives the same slopes."
       }
     </small>
+    <div class="book-place">
+      <button on.click={game.open_book()}><Icon name={icons.book_open}/>"Summit book"</button>
+    </div>
   </section>
 }
