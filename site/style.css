@@ -244,6 +244,7 @@ dialog.book {
   > p { color: var(--faded) }
   tr { --row-background: #26151f }
   thead th { background: #26151f }
+  .row { --gap: 0.25rem; flex-wrap: nowrap; justify-content: end }
   button.record { color: var(--cream); font-variant-numeric: tabular-nums }
   button.record svg { color: var(--amber) }
 }

@@ -106,6 +106,7 @@ pub fn random_seed() -> Seed { 1 + Random.below(99_999) }
 // `given_up` is the saved climb that the player agreed to lose, if they were asked.
 pub fn start(seed: Seed, given_up: Logbook?) {
   if given_up is not none { @own_save = given_up }
+  close_panel()
   play(Climb(seed))
   save()
 }

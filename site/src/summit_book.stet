@@ -49,6 +49,12 @@ pub fn enter(climb: Logbook) {
   read_again()
 }
 
+pub fn forget(seed: Seed) {
+  _ = Storage.set(:local, key_of(seed), none)
+  @without_room = none
+  read_again()
+}
+
 // Whether this climb was finished before there was a book, and has yet to be entered. Only such a
 // climb has no clock at its summit.
 pub fn is_due(climb: Logbook) -> Bool {

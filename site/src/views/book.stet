@@ -11,6 +11,7 @@ import ../rules/report
 import ../summit_book
 import ./panel { Panel }
 import ./picture { Picture }
+import ./title { ask_to_start }
 
 data Row is fields.Fields { seed: Seed }
 
@@ -25,6 +26,7 @@ pub view BookDialog() {
     data_table.column("mountain", "Mountain", has_data: false),
     data_table.column("heaviest", Category.heaviest.label, has_data: false),
     data_table.column("fastest", Category.fastest.label, has_data: false),
+    data_table.actions_column("Actions", width: 190),
   ]
   live table = data_table.table(@rows, row => "{row.seed}", @columns)
 
@@ -43,6 +45,8 @@ pub view BookDialog() {
         view cell(row, field) {
           if Category.from_name(field) is some(category) {
             <Record seed={row.seed} category={category} on.open={@opened = value}/>
+          } else if field == "actions" {
+            <Actions seed={row.seed}/>
           } else {
             <strong>"Mountain {row.seed}"</strong>
           }
@@ -66,6 +70,33 @@ view Record(seed: Seed, category: Category, on.open: Opened) {
   >
     <Icon name={icons.image}/>{figures}
   </button>
+}
+
+view Actions(seed: Seed) {
+  fn forget() {
+    detail = "Its records and their pictures will be removed from the summit book."
+    if await dialog.confirm(
+      "Forget mountain {seed}?",
+      detail: detail,
+      accept: "Forget",
+      is_destructive: true,
+    ) {
+      summit_book.forget(seed)
+    }
+  }
+
+  <div class="row">
+    <button
+      class="small"
+      aria-label="Climb it: mountain {seed}"
+      on.click={await ask_to_start(seed)}
+    >
+      "Climb it"
+    </button>
+    <button class="small ghost" aria-label="Forget mountain {seed}" on.click={await forget()}>
+      "Forget"
+    </button>
+  </div>
 }
 
 view RecordDialog(opened: Opened, on.close) {

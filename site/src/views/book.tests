@@ -1,6 +1,7 @@
-import test_tabs { BrowserTab, becomes_true, css, open_tab }
+import test_tabs { BrowserTab, becomes_true, css, open_tab, role }
 import ../helpers {
-  blank_tab, finish, finished, last_hop, listed, nearly, open_with, put_in_book, records_shown,
+  blank_tab, finish, finished, last_hop, listed, nearly, open_with, put_in_book, readouts,
+  records_shown, without_clocks,
 }
 import ../rules/climb { Logbook, Waypoint }
 
@@ -102,4 +103,104 @@ test "mountains are listed by number, and damage costs only the damaged record" 
   tab.click("Summit book")
   (heavy, fast) = ("1,050 g · 9:40 · 3 crashes", "870 g · 5:08 · 1 crash")
   expect listed(tab) == [9, 42, 100] and figures(tab) == [heavy, fast, fast, fast, heavy, fast]
+}
+
+fn forget(tab: BrowserTab, seed: Int) {
+  tab.click("Forget mountain {seed}")
+  tab.click(css(".confirm button", text: "Forget"))
+}
+
+test "a forgotten mountain stays forgotten, and its saved climb can be added again" {
+  set_time_limit(120s)
+  climb = finished(1, 980, 379.4)
+  tab = blank_tab()
+  if each(true, false) {
+    tab.store(:local, "thin-air-ascent", helpers.as_saved(without_clocks(climb)))
+  } else {
+    finish(tab, climb)
+  }
+
+  saved = tab.stored(:local, "thin-air-ascent")
+  tab.visit("/")
+  for _ in 0..2 {
+    tab.click("Summit book")
+    tab.click("Forget mountain 1")
+    tab.click("Cancel")
+    expect figures(tab) == ["980 g · 6:19 · 0 crashes", "980 g · 6:19 · 0 crashes"]
+    forget(tab, 1)
+    tab.reload()
+    tab.click("Summit book")
+    expect listed(tab) == [] and tab.stored(:local, "thin-air-ascent") == saved
+    tab.click("Close")
+    tab.click("See your summit picture")
+    expect tab.is_visible(css("#poster")) and records_shown(tab) == []
+    tab.click("Add it")
+    expect tab.count(css(".badge", text: "New record")) == 2 and not tab.is_visible("Add it")
+  }
+}
+
+fn book_texts(tab: BrowserTab) -> List<Text?> {
+  List.filled_by(21, i => tab.stored(:local, "thin-air-ascent-book/{i + 1}"))
+}
+
+test "a full book drops nothing, and takes a new mountain once another has been forgotten" {
+  set_time_limit(120s)
+  tab = blank_tab()
+  for seed in 1..=20 {
+    put_in_book(tab, finished(seed, 980, 379.0), finished(seed, 980, 379.0))
+  }
+
+  finish(tab, finished(20, 870, 308.4))
+  expect records_shown(tab)[1] == "Fastest 870 g · 5:08 · 0 crashes New record"
+  before = book_texts(tab)
+  finish(tab, finished(21, 980, 379.4))
+  expect tab.has_text(css(".left-out"), "the book is full") and book_texts(tab) == before
+  tab.click("Add it")
+  expect tab.has_text(css(".left-out"), "the book is full") and book_texts(tab) == before
+  tab.click("Summit book")
+  forget(tab, 3)
+  tab.click("Close")
+  expect not tab.has_text(css(".left-out"), "the book is full")
+  tab.click("Add it")
+  tab.click("Summit book")
+  expect listed(tab) == [1, 2] + List.filled_by(18, i => i + 4)
+}
+
+test "Climb it starts that mountain afresh, and asks just when a new climb would" {
+  tab = blank_tab()
+  put_in_book(tab, finished(42, 980, 379.0), finished(42, 980, 379.0))
+  has_climb = each(true, false)
+  if has_climb {
+    tab.store(:local, "thin-air-ascent", helpers.as_saved(nearly(finished(7, 870, 300.0))))
+  }
+
+  tab.visit("/")
+  tab.press_in("Summit book", "enter")
+  tab.press_in("Climb it: mountain 42", "enter")
+  if has_climb {
+    expect tab.is_visible("Your climb to Pangboche Crater will be forgotten.")
+    tab.press("escape")
+    expect tab.address() == "/" and tab.is_focused("Climb it: mountain 42")
+    tab.press("enter")
+    tab.click("Start over")
+  }
+
+  expect tab.address() == "/?mountain=42" and not tab.is_visible(role(:dialog))
+  expect readouts(tab) == ["0.00 mi", "100%", "3,600 g", "1,800 g", "100%"]
+  helpers.hold(tab, "space", 1s)
+  expect readouts(tab)[0] != "0.00 mi"
+}
+
+test "changing the book doesn't put another tab out of date" {
+  set_time_limit(120s)
+  tab = open_with(helpers.logbook_at(helpers.checkpoint(:lava)))
+  put_in_book(tab, finished(1, 980, 379.0), finished(1, 980, 379.0))
+  tab.click("Continue from Lava Falls")
+  other = blank_tab()
+  other.visit("/")
+  other.click("Summit book")
+  forget(other, 1)
+  expect listed(other) == []
+  tab.press("r")
+  expect not tab.is_visible(role(:dialog))
 }

@@ -5,29 +5,29 @@ import ../game
 import ../rules/mountain { Seed }
 import ../summit_book
 
-pub view Title() {
-  var seed: Seed? = game.suggested_seed
-
-  fn start() {
-    chosen = @seed else return
-    offered = game.saved_climb
-    if offered is some(logbook) {
-      summit_book.read_again()
-      detail = if summit_book.book.has(logbook) {
-        "Your summit picture stays in the summit book."
-      } else if logbook.latest.camp == :summit {
-        "Your summit picture will be forgotten, so save it first if you want it."
-      } else {
-        "Your climb to {logbook.latest.camp.label} will be forgotten."
-      }
-
-      if not await dialog.confirm("Start a new climb?", detail: detail, accept: "Start over") {
-        return
-      }
+// Starts a new climb, once the player has agreed to lose any that's on offer.
+pub fn ask_to_start(seed: Seed) {
+  offered = game.saved_climb
+  if offered is some(logbook) {
+    summit_book.read_again()
+    detail = if summit_book.book.has(logbook) {
+      "Your summit picture stays in the summit book."
+    } else if logbook.latest.camp == :summit {
+      "Your summit picture will be forgotten, so save it first if you want it."
+    } else {
+      "Your climb to {logbook.latest.camp.label} will be forgotten."
     }
 
-    game.start(chosen, offered)
+    if not await dialog.confirm("Start a new climb?", detail: detail, accept: "Start over") {
+      return
+    }
   }
+
+  game.start(seed, offered)
+}
+
+pub view Title() {
+  var seed: Seed? = game.suggested_seed
 
   <section class="title-screen">
     <p class="eyebrow">"Olympus Mons, Mars"</p>
@@ -45,7 +45,7 @@ pub view Title() {
         }
       </button>
     }
-    <form on.submit={await start()}>
+    <form on.submit={await ask_to_start(@seed else return)}>
       <button
         class="large"
         class.primary={game.saved_climb is none}
