@@ -6,6 +6,7 @@ import ./rules/climb { Logbook }
 import ./rules/mountain { Seed }
 
 const key_prefix = "thin-air-ascent-book/"
+const trial_key = "thin-air-ascent-trial"
 
 pub var book = Book {}
 
@@ -47,6 +48,16 @@ pub fn enter(climb: Logbook) {
   is_written = is_ready and Storage.set(:local, key_of(climb.seed), records.text())
   @without_room = if is_written { none } else { some(climb) }
   read_again()
+}
+
+// Finds out whether there's room for a climb, without entering it. A full browser can't keep a note
+// of why it refused one, so a reload would otherwise lose the reason.
+pub fn check_room(climb: Logbook) {
+  :takes(records) = @book.verdict(climb) else return
+  needed = records.text().size - (@texts.get(climb.seed)?.size else 0)
+  if needed <= 0 { return }
+  if not Storage.set(:local, trial_key, " ".repeat(needed)) { @without_room = climb }
+  _ = Storage.set(:local, trial_key, none)
 }
 
 pub fn forget(seed: Seed) {

@@ -8,6 +8,12 @@ pub view MountainRecords() {
   live climb = game.climb.logbook()
   live verdict = summit_book.book.verdict(@climb)
 
+  task check_room {
+    restart on summit_book.book.mountains.size
+
+    summit_book.check_room(@climb)
+  }
+
   <section class="records" aria-label="Records of mountain {@climb.seed}" tabindex="-1">
     if summit_book.book.mountains.get(@climb.seed) is some(records) {
       for category in Category.all {

@@ -58,3 +58,12 @@ test "with no room, the old records stay, and the climb can be added once there 
   ]
   expect not tab.is_visible("Add it") and not tab.is_visible(no_room)
 }
+
+test "after a reload, the summit screen says that there's no room just if there's still none" {
+  tab = open_with(finished(42, 980, 379.0))
+  is_full = each(true, false)
+  tab.set_storage_full(is_full)
+  tab.click("See your summit picture")
+  expect tab.is_visible(no_room) == is_full and tab.is_visible("Add it")
+  expect tab.stored_keys(:local) == ["thin-air-ascent"]
+}
