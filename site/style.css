@@ -151,6 +151,10 @@ button.part {
   .eyebrow { display: flex; align-items: center; gap: 0.4rem }
   .is-silent { color: var(--faded) }
   .limit { color: var(--faded) }
+  .race { display: flex; flex-wrap: wrap; gap: 0 0.7rem; color: var(--faded) }
+  .race:not(:has(p)) { display: none }
+  .is-ahead { color: var(--mint) }
+  .is-behind { color: var(--coral) }
   b { color: var(--cream) }
 }
 

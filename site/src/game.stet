@@ -95,6 +95,12 @@ live weight_limit = outlook.weight_limit(@goal, @capacity)
 pub live signal = radio.signal(@climb, @weight_limit)
 pub live tip = advice(@climb, @weight_limit)
 
+pub live race = if summit_book.book.mountains.get(@climb.mountain.seed) is some(records) {
+  radio.race(@climb, records)
+} else {
+  radio.Race {}
+}
+
 task open_summit_book {
   summit_book.read_again()
   if @stored_climb is some(logbook) and summit_book.is_due(logbook) { summit_book.enter(logbook) }

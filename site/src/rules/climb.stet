@@ -50,6 +50,16 @@ pub fn Logbook.is_finished(self) -> Bool { @latest.camp == :summit }
 pub fn Logbook.grams(self) -> Int { @latest.kit.grams }
 pub fn Logbook.seconds(self) -> Int { @ticks / ticks_per_second }
 
+// This is none if the climb skipped that camp.
+pub fn Logbook.checkpoint_at(self, camp: Camp) -> Checkpoint? {
+  claim (result is none) == (@latest.camp != camp and @earlier.all(saved => saved.camp != camp))
+  claim if result is some(found) {
+    found.camp == camp and (identical(found, @latest) or any saved in @earlier { identical(found, saved) })
+  }
+
+  if @latest.camp == camp { @latest } else { @earlier.first_where(saved => saved.camp == camp) }
+}
+
 pub fn Logbook.has_its_route(self) -> Bool {
   @latest.route_size <= @route.size and are_in_route_order(@earlier, @latest)
 }

@@ -20,6 +20,12 @@ table briefing(goal: Camp) -> Str {
   :summit    => "You kept the radio all this way? Then we'll see the top together."
 }
 
+fn standing(seconds_ahead: Int) -> Text {
+  if seconds_ahead == 0 { return "Level with your fastest" }
+  side = if seconds_ahead > 0 { "ahead of" } else { "behind" }
+  "{seconds_ahead.abs()} s {side} your fastest"
+}
+
 pub view Radio() {
   <aside class="radio glass" aria-label="Radio">
     if game.signal is some(signal) {
@@ -32,6 +38,14 @@ pub view Radio() {
           " or less for {signal.goal.label}."
         </p>
       }
+      <div class="race">
+        if game.race.seconds_ahead is some(lead) {
+          <p class.is-ahead={lead > 0} class.is-behind={lead < 0}>{standing(lead)}</p>
+        }
+        if game.race.heaviest_grams is some(grams) {
+          <p>"Your heaviest weighed " <b>"{grams.with_commas()} g"</b> " here"</p>
+        }
+      </div>
     } else {
       <p class="eyebrow is-silent"><Icon name={icons.radio_tower}/>"No signal"</p>
     }

@@ -1,0 +1,113 @@
+// What the page shows on a mountain that has records.
+import test_tabs { BrowserTab, css, wait }
+import ../helpers {
+  as_saved, blank_tab, checkpoint, finished, hold, leave, logbook_at, put_in_book, ticks_in,
+  without_clocks,
+}
+import ../rules/camp { Camp }
+import ../rules/climb { Checkpoint, Logbook }
+import ../rules/part { Part }
+
+with test_tabs
+
+fn lines(tab: BrowserTab) -> List<Text> { tab.texts(css(".race p")) }
+
+fn reached(camp: Camp, seconds: F64, missing: [Part] = []) -> Checkpoint {
+  Checkpoint { ..checkpoint(camp, missing), arrival_ticks: ticks_in(seconds) }
+}
+
+fn by_way_of(take climb: Logbook, stop: Checkpoint) -> Logbook {
+  climb.earlier.push(stop)
+  climb
+}
+
+fn fastest() -> Logbook {
+  by_way_of(finished(1, 870, 308.0), reached(:brink, 70.2, [:cage]))
+}
+
+fn heaviest() -> Logbook {
+  by_way_of(finished(1, 1050, 580.0), reached(:brink, 99.0, [:battery]))
+}
+
+fn racing(climb: Logbook, heavy: Logbook, fast: Logbook) -> BrowserTab {
+  tab = blank_tab()
+  put_in_book(tab, heavy, fast)
+  tab.store(:local, "thin-air-ascent", as_saved(climb))
+  tab.visit("/")
+  tab.click(css(".title-screen > button"))
+  tab
+}
+
+const weighed = "Your heaviest weighed 1,590 g here"
+
+test "the lines stay through a takeoff, R and a reload, and follow a new landing and the radio" {
+  set_time_limit(120s)
+
+  // This checkpoint for Under the Scarp is on The Brink's pad, so a short flight arrives there.
+  below = Checkpoint { ..reached(:brink, 40.0), camp: :scarp }
+  climb = Logbook { ..by_way_of(logbook_at(reached(:brink, 62.9)), below), ticks: ticks_in(100.0) }
+  tab = racing(climb, heaviest(), fastest())
+  ahead: List<Text> = ["8 s ahead of your fastest", weighed]
+  expect lines(tab) == ahead
+  hold(tab, "up", 1s)
+  expect tab.is_visible("Land to leave a part") and lines(tab) == ahead
+  wait(3800ms)
+  tab.press("r")
+  expect lines(tab) == ahead
+  tab.reload()
+  tab.click("Continue from The Brink")
+  expect lines(tab) == ahead
+  tab.press("c")
+  tab.click("Go back to Under the Scarp")
+  expect lines(tab) == []
+  hold(tab, "up", 1s)
+  wait(3s)
+  expect lines(tab) == ["35 s behind your fastest", weighed]
+  leave(tab, "Radio")
+  expect lines(tab) == []
+}
+
+test "each time is in whole seconds" {
+  (seconds, line) = each(
+    (69.9, "1 s ahead of your fastest"),
+    (70.0, "Level with your fastest"),
+    (70.9, "Level with your fastest"),
+    (71.0, "1 s behind your fastest"),
+  )
+  tab = racing(logbook_at(reached(:brink, seconds)), heaviest(), fastest())
+  expect lines(tab) == [line, weighed]
+}
+
+test "an old record has no times, and says nothing at a camp that it skipped" {
+  lava = reached(:lava, 120.0, [:battery, :solar_wing])
+  record = without_clocks(by_way_of(finished(1, 980, 379.0), lava))
+  tab = racing(
+    by_way_of(logbook_at(reached(:lava, 90.0)), reached(:foothills, 9.0)),
+    record,
+    record,
+  )
+  expect lines(tab) == ["Your heaviest weighed 1,440 g here"]
+  for camp in ["Lycus Foothills", "Base Camp"] {
+    tab.press("c")
+    tab.click("Go back to {camp}")
+    expect lines(tab) == [] and tab.is_visible("Mission Control")
+  }
+}
+
+test "each line needs only its own record, and the first needs this climb's time too" {
+  here = logbook_at(reached(:brink, 62.9))
+  (climb, heavy, fast, line) = each(
+    (here, finished(1, 1050, 580.0), fastest(), "8 s ahead of your fastest"),
+    (here, heaviest(), finished(1, 870, 308.0), weighed),
+    (without_clocks(here), heaviest(), fastest(), weighed),
+  )
+  expect lines(racing(climb, heavy, fast)) == [line]
+}
+
+test "another mountain's records aren't raced" {
+  record = by_way_of(finished(2, 870, 308.0), reached(:brink, 70.2))
+  tab = racing(logbook_at(reached(:brink, 62.9)), record, record)
+  expect lines(tab) == []
+  put_in_book(tab, heaviest(), fastest())
+  expect lines(tab).size == 2
+}
