@@ -7,7 +7,7 @@ import ./draw/paint { Pen }
 import ./draw/scene { Scene }
 import ./input
 import ./rules/advice { advice }
-import ./rules/climb { Climb, Logbook }
+import ./rules/climb { Climb, Logbook, Waypoint }
 import ./rules/craft { Event }
 import ./rules/mountain { Seed }
 import ./rules/outlook
@@ -238,8 +238,14 @@ fn save() {
 
 pub fn draw(pen: Pen, width: F64, height: F64) {
   @scene.resize(width, height)
-  @scene.draw(pen, @climb, if @is_running { @unspent_seconds } else { 0.0 })
-  if not @is_on_title and not @climb.is_finished() {
-    @scene.draw_guides(pen, @climb, input.controls)
+  is_climbing = not @is_on_title and not @climb.is_finished()
+  seed = @climb.mountain.seed
+  raced: [Waypoint] = if is_climbing and summit_book.book.mountains.get(seed) is some(records) {
+    records.fastest.route
+  } else {
+    []
   }
+
+  @scene.draw(pen, @climb, raced, if @is_running { @unspent_seconds } else { 0.0 })
+  if is_climbing { @scene.draw_guides(pen, @climb, input.controls) }
 }

@@ -1,6 +1,6 @@
 // Puts one frame together.
 import browser
-import ../rules/climb { Climb }
+import ../rules/climb { Climb, Waypoint }
 import ../rules/craft { Controls, Event }
 import ./dust { Dust }
 import ./guides
@@ -10,6 +10,7 @@ import ./landmarks
 import ./lens { Lens }
 import ./paint { Pen }
 import ./sky
+import ./trail
 
 // All that moves on the screen but has no effect on the game.
 pub type Scene { lens: Lens, dust: Dust, seconds: F64 = 0.0, blade_angle: F64 = 0.0 }
@@ -46,14 +47,15 @@ pub fn Scene.show(edit self, event: Event, climb: Climb) {
   }
 }
 
-// The pen is in CSS pixels.
-pub fn Scene.draw(self, pen: Pen, climb: Climb, since_tick: F64) {
+// The pen is in CSS pixels. `raced` is the route of a record, or is empty.
+pub fn Scene.draw(self, pen: Pen, climb: Climb, raced: [Waypoint], since_tick: F64) {
   dust_color = land.rim_color(@lens.altitude())
   sky.draw(pen, @lens, @seconds)
 
   pen.save()
   @enter_world(pen)
   @dust.draw_wind(pen, dust_color)
+  trail.draw(pen, @lens, raced)
   land.draw(pen, @lens, climb.mountain)
   landmarks.draw(pen, @lens, climb, @seconds)
   if climb.craft.stance is not :wrecked(_) { @draw_craft(pen, climb, since_tick) }

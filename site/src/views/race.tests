@@ -1,11 +1,12 @@
 // What the page shows on a mountain that has records.
 import test_tabs { BrowserTab, css, wait }
 import ../helpers {
-  as_saved, blank_tab, checkpoint, finished, hold, leave, logbook_at, put_in_book, ticks_in,
-  without_clocks,
+  as_saved, blank_tab, checkpoint, finished, hold, leave, logbook_at, put_in_book, readouts,
+  ticks_in, without_clocks,
 }
 import ../rules/camp { Camp }
-import ../rules/climb { Checkpoint, Logbook }
+import ../rules/climb { Checkpoint, Logbook, Waypoint }
+import ../rules/mountain { Mountain }
 import ../rules/part { Part }
 
 with test_tabs
@@ -110,4 +111,55 @@ test "another mountain's records aren't raced" {
   expect lines(tab) == []
   put_in_book(tab, heaviest(), fastest())
   expect lines(tab).size == 2
+}
+
+// The route passes level over Pangboche Crater, this far above the middle of a resting craft.
+fn passing(take record: Logbook, above: F64) -> Logbook {
+  flag = Mountain(1).flag(:pangboche)
+  record.route =
+    [-900.0, -3.0, 3.0, 90.0].map(x => Waypoint { x: flag.x + x, y: flag.y + 1.3 + above })
+  record.latest.route_size = 4
+  record
+}
+
+// At rest, a world unit is 800 / 38 pixels, and the craft's middle is 2.48 units below the center.
+fn shows_trail(tab: BrowserTab, above: F64) -> Bool {
+  y = 400.0 + (2.48 - above) * 800.0 / 38.0
+  [2.0, 300.0, 560.0].all(x => {
+    color = tab.color_at(css(".stage"), x, y)
+    100 < color.b < 200 and color.b > color.g + 40
+  })
+}
+
+test "Fastest's route is a trail that belongs to no part, and goes when it's forgotten" {
+  set_time_limit(120s)
+  fast = passing(without_clocks(fastest()), 6.0)
+  tab = racing(logbook_at(checkpoint(:pangboche)), passing(heaviest(), 8.0), fast)
+  wait(4s)
+  expect shows_trail(tab, 6.0) and not shows_trail(tab, 8.0)
+  for part in ["Radio", "Camera", "Height gauge"] { leave(tab, part) }
+  wait(200ms)
+  expect shows_trail(tab, 6.0)
+  tab.store(:local, "thin-air-ascent-book/1", none)
+  wait(200ms)
+  expect not shows_trail(tab, 6.0)
+}
+
+// The gusts follow the clock, so the two saves only agree if every tick does.
+test "a flight, and what its checkpoint restores, are the same with records as without" {
+  set_time_limit(120s)
+  ends = [1, 2].map(seed => {
+    record = if seed == 1 { passing(fastest(), 6.0) } else { finished(2, 870, 308.0) }
+    tab = racing(logbook_at(reached(:lava, 60.0, [:battery, :cage])), record, record)
+    hold(tab, "up", 1500ms)
+    in_flight = readouts(tab)
+    wait(5s)
+    tab.press("r")
+    end = (in_flight, readouts(tab), tab.stored(:local, "thin-air-ascent"))
+    tab.store(:local, "thin-air-ascent-book/1", none)
+    tab.close()
+    end
+  })
+
+  expect ends[0] == ends[1] and ends[0].0[0] != "5.50 mi"
 }
