@@ -132,6 +132,7 @@ button.part {
 
   .emblem { width: 2.5rem; height: 2.5rem }
   small { color: var(--faded) }
+  .side { display: none; position: absolute; top: 0.15rem; width: 100%; font-size: 0.6rem; text-align: center }
   kbd { position: absolute; top: 0.25rem; left: 0.4rem; padding: 0; border: 0; background: none; box-shadow: none; color: var(--faded); font-size: 0.68rem }
   &:enabled:hover { translate: 0 -3px; border-color: var(--amber) }
   &.is-gone { border-style: dashed; background: rgb(28 14 26 / 0.35); color: var(--faded) }
@@ -285,6 +286,7 @@ dialog.help { width: 33rem; ul { display: grid; gap: 0.5rem; padding: 0; list-st
 
 @media (max-width: 860px), (max-height: 560px), (any-pointer: coarse) and (max-width: 1200px) {
   button.part { padding: 0.3rem 0; font-size: 0.66rem; border-radius: 8px; .emblem { width: 1.9rem; height: 1.9rem } small { font-size: inherit } span, kbd { display: none } }
+  button.part:has(.side) { .side { display: block } .emblem { scale: 0.7; transform-origin: bottom } }
   .tray .parts { gap: 0.2rem }
   .tray h2 { margin-bottom: 0.25rem; font-size: 0.62rem }
 }

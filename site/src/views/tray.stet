@@ -19,6 +19,13 @@ table loss(part: Part) -> Str {
   :airframe or :rotors or :spring => "The craft can't go on without it."
 }
 
+// A small tray has no room for names, and the legs' pictures are alike.
+table side(part: Part) -> Str? {
+  :rear_leg  => "Rear"
+  :front_leg => "Front"
+  else       => none
+}
+
 pub view Tray() {
   live kit = game.climb.craft.kit
 
@@ -38,6 +45,7 @@ pub view Tray() {
           <kbd>"{index + 1}"</kbd>
           <Emblem part={part}/>
           <span>{part.label}</span>
+          if side(part) is some(word) { <b class="side">{word}</b> }
           <small>
             if @kit.has(part) { "{part.grams} g" } else { "Gone" }
           </small>

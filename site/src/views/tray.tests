@@ -77,3 +77,12 @@ test "the bars show the lift, the mass and the charge" {
   expect readouts(tab)[1] == "69%" and widths == [69.0, 45.0, 40.0]
   expect mark.round() == 40.0
 }
+
+test "on a phone, where the parts have no names, the legs say which they are" {
+  tab = new_climb()
+  expect tab.texts(css(".part .side")) == []
+  (width, height) = each((360, 640), (844, 390))
+  tab.resize(width, height)
+  expect tab.texts(css(".part")).filter(text => text.ends_with(" 90 g"))
+    == ["Rear 90 g", "Front 90 g"]
+}
