@@ -154,6 +154,7 @@ button.part {
   .limit { color: var(--faded) }
   .race { display: flex; flex-wrap: wrap; gap: 0 0.7rem; color: var(--faded) }
   .race:not(:has(p)) { display: none }
+  .race b { white-space: nowrap }
   .is-ahead { color: var(--mint) }
   .is-behind { color: var(--coral) }
   b { color: var(--cream) }
@@ -304,10 +305,21 @@ dialog.help { width: 33rem; ul { display: grid; gap: 0.5rem; padding: 0; list-st
   .toolbar { display: grid; grid-template-columns: auto auto }
   .tray { width: 100%; margin-left: 0 }
   .pad { grid-area: pad; padding: 0.3rem 0.3rem 0.6rem }
+  .radio .race { font-size: 0.68rem }
+}
+
+/* Here the race would reach down over the craft, so it takes the briefing's place. */
+@media (max-height: 639px) and (orientation: portrait) {
+  .radio:has(.race p) .briefing { position: absolute; width: 1px; height: 1px; overflow: hidden; clip-path: inset(50%) }
+}
+
+/* On its side, a phone only has room for the race beside the instruments. */
+@media (max-height: 560px) and (orientation: landscape) {
+  .radio .race { position: absolute; top: 0.5rem; left: 14.4rem; flex-direction: column; max-width: calc(100% - 27rem); padding: 0.4rem 0.7rem; border-radius: var(--radius); background: var(--glass) }
 }
 
 /* One more row would push the title over the craft, or off the screen. */
-@media (orientation: portrait), (max-height: 560px) {
+@media (orientation: portrait) and (min-height: 600px), (orientation: landscape) and (max-height: 560px) {
   .book-place { position: absolute; top: 0.75rem; right: 0.75rem }
 }
 
