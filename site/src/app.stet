@@ -20,7 +20,13 @@ import ./views/title { Title }
 import ./views/which_climb { WhichClimbDialog }
 
 // Nothing goes around the checks that are made for another tab's climb, or for its records.
-claim never uses Storage.set except [game.save, sound.toggle, summit_book.enter, summit_book.check_room, summit_book.forget]
+claim never uses Storage.set except [
+  game.save,
+  sound.toggle,
+  summit_book.enter,
+  summit_book.check_room,
+  summit_book.forget,
+]
 
 // Records are only forgotten when the player has agreed.
 claim before summit_book.forget(_) { dialog.confirm returned true }

@@ -40,6 +40,18 @@ pub fn read_again() {
 }
 
 pub fn enter(climb: Logbook) {
+  // It writes no other mountain's records, and removes nothing.
+  claim before Storage.set(_, key, text) {
+    text is not none and (key == key_of(climb.seed) or key == mark_of(climb))
+  }
+
+  // The climb is judged against what the browser has now, and only that verdict is written.
+  claim before Book.verdict(_, _) { read_again called }
+  claim before Storage.set(_, key, text) {
+    key == mark_of(climb)
+      or (last Book.verdict(_, _) returned :takes(records) and text == records.text())
+  }
+
   read_again()
 
   // The mark goes first, so an old climb that's been in the book never comes back by itself.
@@ -53,6 +65,8 @@ pub fn enter(climb: Logbook) {
 // Finds out whether there's room for a climb, without entering it. A full browser can't keep a note
 // of why it refused one, so a reload would otherwise lose the reason.
 pub fn check_room(climb: Logbook) {
+  claim before Storage.set(_, key, _) { key == trial_key }
+
   :takes(records) = @book.verdict(climb) else return
   needed = records.text().size - (@texts.get(climb.seed)?.size else 0)
   if needed <= 0 { return }
@@ -61,6 +75,8 @@ pub fn check_room(climb: Logbook) {
 }
 
 pub fn forget(seed: Seed) {
+  claim before Storage.set(_, key, _) { key == key_of(seed) }
+
   _ = Storage.set(:local, key_of(seed), none)
   @without_room = none
   read_again()

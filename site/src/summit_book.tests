@@ -1,5 +1,9 @@
+import random
 import test_tabs { BrowserTab, css }
-import ./helpers { as_saved, blank_tab, finish, finished, open_with, records_shown, without_clocks }
+import ./helpers {
+  as_saved, blank_tab, finish, finished, last_hop, listed, nearly, open_with, records_shown,
+  without_clocks,
+}
 
 with test_tabs
 
@@ -48,4 +52,37 @@ test "the question before a new climb only warns of a picture that isn't in the 
   tab.store(:local, key_of(42), none, is_heard: false)
   tab.click("New climb")
   expect tab.is_visible(warning)
+}
+
+test "whichever order four open tabs finish in, the book has the best of their climbs" {
+  set_time_limit(180s)
+  var rng = random.new(each(1..=2))
+  var tabs = List<BrowserTab>()
+  for (seed, grams, seconds) in [
+    (42, 980, 379.4), (42, 870, 308.4), (7, 980, 400.4), (42, 1050, 580.4),
+  ] {
+    tab = open_with(nearly(finished(seed, grams, seconds)))
+    tab.resize(400, 400)
+    tab.click("Continue from Pangboche Crater")
+    tab.hide()
+    tabs.push(tab)
+  }
+
+  rng.shuffle(edit tabs)
+  for tab in tabs {
+    tab.show()
+    last_hop(tab)
+    if tab.is_visible("Keep this one") {
+      tab.click(["Keep this one", "Use the saved climb"][rng.below(2)])
+    }
+
+    tab.hide()
+  }
+
+  fresh = blank_tab()
+  fresh.visit("/")
+  fresh.click("Summit book")
+  expect listed(fresh) == [7, 42]
+  expect fresh.texts(css(".book .record")).map(text => text.replace(" · 0 crashes", ""))
+    == ["980 g · 6:40", "980 g · 6:40", "1,050 g · 9:40", "870 g · 5:08"]
 }

@@ -54,7 +54,8 @@ pub fn Logbook.seconds(self) -> Int { @ticks / ticks_per_second }
 pub fn Logbook.checkpoint_at(self, camp: Camp) -> Checkpoint? {
   claim (result is none) == (@latest.camp != camp and @earlier.all(saved => saved.camp != camp))
   claim if result is some(found) {
-    found.camp == camp and (identical(found, @latest) or any saved in @earlier { identical(found, saved) })
+    found.camp == camp
+      and (identical(found, @latest) or any saved in @earlier { identical(found, saved) })
   }
 
   if @latest.camp == camp { @latest } else { @earlier.first_where(saved => saved.camp == camp) }

@@ -20,7 +20,9 @@ pub data Race { seconds_ahead: Int? = none, heaviest_grams: Int? = none }
 
 pub fn race(climb: Climb, records: Records) -> Race {
   spec is_heard = climb.craft.kit.has(:radio) and climb.latest.camp != :base
-  claim if not is_heard { result.seconds_ahead is none and result.heaviest_grams is none }
+  claim if not is_heard {
+    result.seconds_ahead is none and result.heaviest_grams is none
+  }
 
   // Each time is cut to whole seconds before they're compared.
   claim if is_heard

@@ -204,3 +204,23 @@ test "changing the book doesn't put another tab out of date" {
   tab.press("r")
   expect not tab.is_visible(role(:dialog))
 }
+
+test "by keyboard, a held Enter agrees to nothing, and the book keeps the keys after Forget" {
+  tab = open_with(nearly(finished(7, 870, 300.0)))
+  put_in_book(tab, finished(42, 980, 379.0), finished(42, 980, 379.0))
+  for button in ["Summit book", "Climb it: mountain 42", "Forget mountain 42"] {
+    tab.focus(button)
+    tab.key_down("enter")
+    tab.key_repeat("enter")
+    tab.key_up("enter")
+    expect tab.is_visible(css(".confirm")) == (button != "Summit book")
+    if button != "Summit book" { tab.press("escape") }
+    expect listed(tab) == [42]
+  }
+
+  tab.press("enter")
+  tab.press_in(css(".confirm button", text: "Forget"), "enter")
+  expect listed(tab) == []
+  tab.press("escape")
+  expect tab.is_focused("Summit book")
+}
