@@ -6,8 +6,14 @@ fn run(edit climb: Climb, seconds: Int, controls: Controls = Controls {}) {
   for _ in 0..seconds * 120 { _ = climb.tick(controls) }
 }
 
+// Puts the craft in the air with its feet here, as if it had flown there.
+pub fn fly_to(edit climb: Climb, feet: Vector) {
+  climb.craft.position = feet + Vector { y: 1.3 }
+  climb.craft.stance = :flying
+}
+
 // Sets the craft down gently, as if it had flown there.
-fn land_at(edit climb: Climb, x: F64) {
+pub fn land_at(edit climb: Climb, x: F64) {
   climb.craft.position = climb.mountain.surface(x) + Vector { y: 1.5 }
   climb.craft.stance = :flying
   while climb.craft.stance == :flying { _ = climb.tick(Controls {}) }

@@ -83,6 +83,12 @@ pub fn Mountain.camp_at(self, x: F64) -> Camp? {
 
 // The camp that a climber at x is heading for.
 pub fn Mountain.camp_ahead(self, x: F64) -> Camp {
+  // It's the first whose pad begins to the right of x, or else the summit.
+  claim result == :summit or @camps[Int(result)] - 7.0 > x
+  claim every camp: Camp {
+    Int(camp) >= Int(result) or not (@camps[Int(camp)] - 7.0 > x)
+  }
+
   Camp.all.first_where(camp => @flag(camp).x - camp_reach > x) else Camp.summit
 }
 

@@ -1,8 +1,9 @@
-// The story of a climb in words and figures, for the summit picture and the summit book.
+// The story of a climb in words and figures, on the way up, in the summit picture and in the book.
 import ./climb { Climb, Logbook }
 import ./kit { Piece }
 import ./mountain { units_per_mile }
 import ./part { removable_parts }
+import ./progress { Progress }
 
 // From the lowest to the highest, which needn't be the order that they were left in.
 pub fn pieces_uphill(climb: Climb) -> List<Piece> {
@@ -18,7 +19,14 @@ pub fn height_of(piece: Piece, climb: Climb) -> Text {
   "{(climb.mountain.ground_at(piece.x) / units_per_mile).abs().to_fixed(1)} mi"
 }
 
-fn clock(seconds: Int) -> Text { "{seconds / 60}:{(seconds % 60).zero_pad(2)}" }
+pub fn clock(seconds: Int) -> Text { "{seconds / 60}:{(seconds % 60).zero_pad(2)}" }
+
+pub fn next_camp(now: Progress) -> Text {
+  up = now.hundredths_up else return "{now.camp.label} is next"
+  if up == 0 { return "Level with {now.camp.label}" }
+  miles = "{up.abs() / 100}.{(up.abs() % 100).zero_pad(2)}"
+  "{now.camp.label} is {miles} mi {if up > 0 { "up" } else { "down" }}"
+}
 
 pub fn totals(climb: Climb) -> Text {
   time = clock(climb.seconds())
