@@ -54,7 +54,7 @@ button.large { min-height: 3rem; padding-inline: 1.4rem; font-size: 1.05rem; fon
   inset: 0;
   display: grid;
   grid-template:
-    "instruments . toolbar" auto
+    "instruments progress toolbar" auto
     "radio . ." minmax(0, 1fr)
     "tip tip tip" auto
     "tray tray tray" auto
@@ -71,6 +71,19 @@ button.large { min-height: 3rem; padding-inline: 1.4rem; font-size: 1.05rem; fon
 }
 
 .glass { border: 1px solid rgb(255 244 230 / 0.14); border-radius: var(--radius); background: var(--glass) }
+
+/* Nothing moves as the digits change: they're all as wide, and the clock has room for 99:59. */
+.progress-line {
+  grid-area: progress;
+  justify-self: start;
+  padding: 0.45rem 0.95rem;
+  font-size: 0.95rem;
+  font-variant-numeric: tabular-nums;
+  font-kerning: none;
+  white-space: nowrap;
+
+  b { display: inline-block; min-width: 4.7ch; text-align: end }
+}
 
 .instruments {
   grid-area: instruments;
@@ -267,7 +280,7 @@ dialog.help { width: 33rem; ul { display: grid; gap: 0.5rem; padding: 0; list-st
 
 .pad {
   display: none;
-  grid-area: 3 / 1 / -1 / -1;
+  grid-area: tip / 1 / -1 / -1;
   align-self: end;
   gap: 0.6rem;
 
@@ -292,16 +305,26 @@ dialog.help { width: 33rem; ul { display: grid; gap: 0.5rem; padding: 0; list-st
   .tray h2 { margin-bottom: 0.25rem; font-size: 0.62rem }
 }
 
+/* There's no room for the clock's line beside the instruments, so it goes above them. */
+@media (max-width: 900px), (max-height: 560px) {
+  .hud {
+    grid-template-areas: "progress progress toolbar" "instruments . toolbar" "radio . ." "tip tip tip" "tray tray tray";
+    grid-template-rows: auto auto minmax(0, 1fr) auto auto;
+  }
+}
+
+/* The instruments close up by as much as that line takes, so the radio is no nearer the craft. */
 @media (max-width: 700px), (max-height: 560px) {
   .hud { grid-template-columns: 13.5rem minmax(0, 1fr) auto; gap: 0.4rem; padding: 0.5rem }
-  .instruments { gap: 0.35rem; padding: 0.45rem 0.7rem 0.65rem; strong { font-size: 1.1rem } .headline p { display: block } .eyebrow { font-size: 0.6rem; letter-spacing: 0.06em } }
+  .progress-line { margin-bottom: -0.2rem; padding: 0.1rem 0.7rem; border-radius: 8px; font-size: 0.76rem; line-height: 1.2 }
+  .instruments { gap: 0.2rem; padding: 0.25rem 0.7rem 0.4rem; line-height: 1.2; strong { font-size: 1.1rem } .headline p { display: block } .eyebrow { font-size: 0.6rem; letter-spacing: 0.06em } }
   .meter { font-size: 0.76rem; gap: 0.15rem; small { font-size: 0.68rem } }
   .radio { padding: 0.4rem 0.7rem; font-size: 0.76rem; .eyebrow { font-size: 0.6rem } }
   .tip { padding: 0.35rem 0.7rem; font-size: 0.82rem }
 }
 
 @media (max-width: 700px) and (orientation: portrait) {
-  .hud { grid-template: "instruments toolbar" auto "radio radio" minmax(0, 1fr) "tip tip" auto "tray tray" auto "pad pad" auto / minmax(0, 1fr) auto }
+  .hud { grid-template: "progress progress" auto "instruments toolbar" auto "radio radio" minmax(0, 1fr) "tip tip" auto "tray tray" auto "pad pad" auto / minmax(0, 1fr) auto }
   .toolbar { display: grid; grid-template-columns: auto auto }
   .tray { width: 100%; margin-left: 0 }
   .pad { grid-area: pad; padding: 0.3rem 0.3rem 0.6rem }
@@ -313,9 +336,9 @@ dialog.help { width: 33rem; ul { display: grid; gap: 0.5rem; padding: 0; list-st
   .radio:has(.race p) .briefing { position: absolute; width: 1px; height: 1px; overflow: hidden; clip-path: inset(50%) }
 }
 
-/* On its side, a phone only has room for the race beside the instruments. */
+/* On its side, a phone only has room for the race beside the instruments, under the clock's line. */
 @media (max-height: 560px) and (orientation: landscape) {
-  .radio .race { position: absolute; top: 0.5rem; left: 14.4rem; flex-direction: column; max-width: calc(100% - 27rem); padding: 0.4rem 0.7rem; border-radius: var(--radius); background: var(--glass) }
+  .radio .race { position: absolute; top: 1.93rem; left: 14.4rem; flex-direction: column; max-width: calc(100% - 27rem); padding: 0.2rem 0.7rem; line-height: 1.15; border-radius: var(--radius); background: var(--glass) }
 }
 
 /* One more row would push the title over the craft, or off the screen. */

@@ -15,6 +15,7 @@ import ./views/instruments { Instruments }
 import ./views/tray { DiscardDialog, Tray }
 import ./views/summit { Summit }
 import ./views/pad { Pad }
+import ./views/progress { ProgressLine }
 import ./views/stage { Stage }
 import ./views/title { Title }
 import ./views/which_climb { WhichClimbDialog }
@@ -39,7 +40,7 @@ view Page() {
     } else if game.climb.is_finished() {
       <Summit key={game.climbs_played}/>
     } else {
-      <div class="hud"><Instruments/><Radio/><Toolbar/><Tip/><Tray/><Pad/></div>
+      <div class="hud"><ProgressLine/><Instruments/><Radio/><Toolbar/><Tip/><Tray/><Pad/></div>
     }
     match game.panel {
       some(:discard(part)) => <DiscardDialog part={part}/>

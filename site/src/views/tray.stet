@@ -13,7 +13,7 @@ table loss(part: Part) -> Str {
   :cage                           => "Hitting a cliff at half the speed will wreck the craft."
   :stabilizer                     => "The craft will stop leveling itself, and gusts will rock it."
   :rear_leg or :front_leg         => "Landings will have to be gentler. On one leg, the craft also sits crooked."
-  :gauge                          => "You'll lose the height readout, and the rotors will no longer brake a fall by themselves."
+  :gauge                          => "You'll lose the height readout and the distance to the next camp, and the rotors will no longer brake a fall by themselves."
   :camera                         => "You'll lose the dotted line that shows where you'll come down."
   :radio                          => "You'll lose Mission Control's weight limits, their arrow to the next camp, and their company."
   :airframe or :rotors or :spring => "The craft can't go on without it."
