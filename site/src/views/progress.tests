@@ -1,10 +1,10 @@
 import test_tabs { BrowserTab, css, open_tab, role, wait }
 import ../helpers {
-  checkpoint, finished, hold, last_hop, leave, logbook_at, nearly, open_with, records_shown,
-  ticks_in,
+  as_saved, blank_tab, checkpoint, finished, hold, last_hop, leave, logbook_at, nearly, open_with,
+  put_in_book, records_shown, ticks_in,
 }
 import ../rules/camp { Camp }
-import ../rules/climb { Logbook }
+import ../rules/climb { Checkpoint, Logbook }
 import ../rules/part { Part }
 
 with test_tabs
@@ -114,4 +114,65 @@ test "nothing moves as the digits change, even at ten minutes" {
   }
 
   expect line(tab).starts_with("10:0") and not line(tab).contains("1.20")
+}
+
+fn racing_on_phone(latest: Checkpoint, seconds: F64) -> BrowserTab {
+  tab = blank_tab()
+  tab.add_touch_screen()
+  var record = finished(1, 870, 308.0)
+  record.earlier.push(Checkpoint { ..latest, arrival_ticks: ticks_in(20.0) })
+  put_in_book(tab, record, record)
+  ticks = ticks_in(seconds)
+  climb = Logbook { ..logbook_at(Checkpoint { ..latest, arrival_ticks: ticks }), ticks }
+  tab.store(:local, "thin-air-ascent", as_saved(climb))
+  tab.visit("/")
+  tab.tap("Continue from {latest.camp.label}")
+  tab
+}
+
+const phones = [(320, 568), (375, 553), (360, 640), (390, 844), (568, 320), (667, 375), (844, 390)]
+
+// Both the line and the race's two are whole, and clear of everything else. The craft is at its
+// highest on the screen over a drop, as race.tests explains.
+fn expect_clear(tab: BrowserTab, width: Int, height: Int) {
+  craft_top = F64(height) / 2.0 - 9.4 * 0.64 * min(F64(height) / 38.0, F64(width) / 42.0)
+  (clock, race) = (tab.bounding_box(role(:timer)), tab.bounding_box(css(".race")))
+  others = tab.bounding_boxes(css(".instruments, .toolbar, .tip, .tray, .pad button"))
+  for box in [clock, race] {
+    expect box.x >= 0.0 and box.y >= 0.0 and box.x + box.width <= F64(width)
+    expect box.y + box.height < craft_top and not others.any(other => other.overlaps(box))
+  }
+
+  expect not clock.overlaps(race) and not clock.overlaps(tab.bounding_box(css(".radio")))
+  expect tab.count(css(".race p")) == 2
+    and not tab.overflows_horizontally(css(".progress-line, .race"))
+}
+
+test "on a phone, the line and the race can both be read, even with the longest name and a long time" {
+  set_time_limit(120s)
+  (camp, seconds, words) = each(
+    (Camp.foothills, 25.0, "Under the Scarp is 1.20 mi up"),
+    (Camp.karzok, 60_000.0, "Pangboche Crater is 1.00 mi up"),
+  )
+  tab = racing_on_phone(checkpoint(camp), seconds)
+  for (width, height) in phones {
+    tab.resize(width, height)
+    expect line(tab).ends_with(words)
+    expect_clear(tab, width, height)
+  }
+}
+
+test "on a phone, a checkpoint's notice covers neither the line nor the toolbar's first row" {
+  set_time_limit(120s)
+
+  // This checkpoint for Under the Scarp is on The Brink's pad, so taking off saves a new one.
+  tab = racing_on_phone(Checkpoint { ..checkpoint(:brink), camp: :scarp }, 60.0)
+  hold(tab, "up", 1s)
+  wait(1s)
+  for (width, height) in phones {
+    tab.resize(width, height)
+    notice = tab.bounding_box(css(".toast"))
+    expect not notice.overlaps(tab.bounding_box(role(:timer)))
+    expect not notice.overlaps(tab.bounding_box("Camps"))
+  }
 }
