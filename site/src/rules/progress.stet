@@ -11,7 +11,8 @@ pub fn progress(climb: Climb) -> Progress {
   claim result.seconds == climb.ticks / 120
   claim result.seconds == climb.seconds() and result.seconds == climb.logbook().seconds()
 
-  // It never names a different camp from Mission Control.
+  // The camp goes by where the craft is, and never differs from Mission Control's.
+  claim result.camp == climb.mountain.camp_ahead(climb.craft.footing(climb.mountain))
   claim result.camp == climb.goal()
 
   // The distance would give the height away, so it needs the gauge.
