@@ -75,3 +75,76 @@ Each of these was tried. They look deliberate, or are known, but could hurt a pl
   double clicks on Camps, "New climb", "Climb it", "Forget" and "Try to carry more".
 
 Other browsers, a real phone, a screen reader and the sound weren't tried.
+
+## 2027-01-09, a second review, of 990833e
+
+This looked where the review above didn't. The code is the same, so that one's bugs are still open. Four more
+were found, each seen in the built page in Chromium, and none loses a saved climb. Phones and touch were
+emulated.
+
+### Bugs, worst first
+
+**1. After the browser resets its graphics, "Save the picture" saves an empty file.**
+
+- Input: open the summit screen, and have the browser's graphics restart, as they do when a driver fails. Here
+  that was DevTools' `Browser.crashGpuProcess`, with Chromium's canvases accelerated through SwiftShader. Then
+  choose "Save the picture".
+- Right: the file shows the route and every piece, or the page says that it couldn't be saved. The player is
+  told to "save it first" before a new climb erases a picture that isn't in the book.
+- Seen: the picture's frame is empty, and a wholly transparent PNG of 3200 by 2000 is saved with no warning.
+  A reload brings the picture back.
+- During a climb the mountain comes back by itself, but the tray's nine pictures don't. On a phone, where the
+  parts have no names, that leaves just their weights, "Rear" and "Front".
+
+**2. The browser's Back and Forward return to a flight that isn't paused, and can jam the rotors on.**
+
+- Input: at Under the Scarp on mountain 1, leave the height gauge and hold ↑ for three seconds. Go Back with ↑
+  still down, let it go, and go Forward.
+- Right: the game is paused with no key held, as it is after a visit to another tab in flight.
+- Seen: the rotors run with no key down. Six seconds later the craft was still climbing, with 32% of its charge
+  left. If ↑ is let go before Back, the fall goes on as soon as the page returns, and ends in a wreck.
+
+**3. On an upright phone, the flying buttons give way to summit buttons that can't be seen.**
+
+- Input: at 390 by 664, land on the summit with seven parts gone. Tap the place where ↑ was, 0.6 s later.
+- Right: the tap does nothing. The summit screen is invisible for its first second, so that the landing is seen.
+- Seen: the tap presses "Try to carry more", and the list of camps opens before the picture has been shown.
+  "Save the picture" lies under ← and →. It happened at 393 by 659 and 360 by 740 too, but not at 390 by 844.
+
+**4. On a phone that's on its side, a record opens with most of its picture off the screen.**
+
+- Input: at 844 by 390, open "Summit book", and choose a record that left seven parts.
+- Right: its picture shows, as it does at the summit. The book says "Choose a record to see its picture".
+- Seen: it opens scrolled to its end, with no title and only the bottom 79 of the picture's 256 pixels. With
+  nine parts left it's 34 pixels. 667 by 375 and 740 by 360 are the same.
+
+### For the owner to decide
+
+- **Should ↑ work if it's already down when a pause ends?** Pause high up without the gauge, hold ↑ to be
+  ready, and press P. The rotors stay off for as long as it's held, and the craft is wrecked. Pressed just
+  after P, it saves the craft.
+- **Should Pause always be in reach on a phone?** Upright, "Checkpoint saved" covers it and the charge for
+  three seconds at each new camp. It also ignores a tap while another finger holds ↑.
+- **Should README.md say that a killed browser can lose the latest saves?** Killed three seconds after "New
+  record", Chromium came back with no record, and with the climb at Pangboche Crater. Closing it lost nothing.
+- **Should a second tap on a part leave it behind?** On a phone that's on its side, "Leave it behind" opens
+  over the tray. Two taps on the height gauge, 0.7 s apart, left it. This is like bug 2 of the review above.
+- **Should R, C and M work in the pause, which lists them?** Only P does.
+
+### Tried, and found right
+
+- All 99,999 mountains: every pad is level, sunny and at its height, every ledge has some sun, and no slope is
+  near the line between a ledge and a cliff.
+- The stand-in pilot on 300 mountains, leaving parts in varied orders and only as Mission Control's limits
+  asked. It reached 293 summits at the first try, and the other seven on further tries.
+- The rules' tests as JavaScript, and a real download of the picture.
+- The rotors' sound, by its level: it stops for a mute, a pause and a hidden tab, and comes back.
+- A lone tab with full storage, through the title screen, a hidden spell, Back, and room being made. An open
+  book while another tab changes it or clears the storage.
+- Keys after a click on the tray or the canvas, Caps Lock, the number pad, AZERTY's digits with Shift, Enter
+  twice on "New climb", and turning a phone with a finger down.
+- A route of 17,600 points while racing as long a record, still at 60 frames a second.
+- The instruments and controls at 21 more sizes, from tablets to 3440 by 1440. Only at 360 pixels tall or less
+  does anything overlap, as the review above found at 568 by 320.
+
+Other browsers, a real phone and a screen reader weren't tried, and nobody has listened to the sound.
