@@ -81,6 +81,17 @@ pub fn resume_at(take latest: Checkpoint) -> BrowserTab {
   tab
 }
 
+// Continues this climb on a touch screen that's 360 by 640.
+pub fn on_phone(logbook: Logbook) -> BrowserTab {
+  tab = blank_tab()
+  tab.add_touch_screen()
+  tab.resize(360, 640)
+  tab.store(:local, "thin-air-ascent", as_saved(logbook))
+  tab.visit("/")
+  tab.tap(css(".title-screen > button"))
+  tab
+}
+
 // Stands in for another tab that enters these climbs in the summit book.
 pub fn put_in_book(tab: BrowserTab, heaviest: Logbook, fastest: Logbook, is_heard: Bool = true) {
   key = "thin-air-ascent-book/{heaviest.seed}"

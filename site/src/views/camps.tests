@@ -1,5 +1,9 @@
-import test_tabs { css, wait }
-import ../helpers { checkpoint, hold, leave, logbook_at, new_climb, open_with, readouts, resume_at }
+import test_tabs { BrowserTab, css, wait }
+import ../helpers {
+  checkpoint, hold, leave, logbook_at, new_climb, on_phone, open_with, readouts, resume_at,
+}
+import ../rules/camp { Camp }
+import ../rules/climb { Logbook }
 import ../rules/part { Part }
 
 with test_tabs
@@ -132,4 +136,31 @@ test "leaving the tab in flight pauses the game" {
   tab.hide()
   tab.show()
   expect tab.is_visible("Paused")
+}
+
+fn camps_listed(tab: BrowserTab) -> List<Text> { tab.texts(css(".camps li strong")) }
+
+// A climb to Frost Line by way of all eight camps. Its last two are in the shade, where the charge
+// stays as it was saved.
+fn eight_camps() -> Logbook {
+  var logbook = logbook_at(checkpoint(:frost, [:cage, :radio], spent: 50_000, offset: -15.0))
+  for camp in Camp.all[1..6] { logbook.earlier.push(checkpoint(camp)) }
+  logbook.earlier.push(checkpoint(:pits, [:cage], spent: 25_000, offset: -15.0))
+  logbook
+}
+
+test "on a phone, two taps on Camps forget no camp" {
+  tab = on_phone(eight_camps())
+  button = tab.bounding_box("Camps")
+  tab.tap("Camps")
+  wait(600ms)
+  list = tab.bounding_box(css(".camps"))
+  (x, y) = (button.x + button.width / 2.0, button.y + button.height / 2.0)
+  tab.finger_down(css(".camps"), x - list.x, y - list.y)
+  tab.finger_up()
+  tab.reload()
+  expect tab.is_visible("Continue from Frost Line")
+  tab.tap("Continue from Frost Line")
+  tab.tap("Camps")
+  expect camps_listed(tab).size == 8
 }
