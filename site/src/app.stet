@@ -9,6 +9,7 @@ import ./views/notices { Radio, Tip }
 import ./views/toolbar { HelpDialog, Toolbar }
 import ./game
 import ./input
+import ./rules/climb { Climb }
 import ./sound
 import ./summit_book
 import ./views/instruments { Instruments }
@@ -31,6 +32,9 @@ claim never uses Storage.set except [
 
 // Records are only forgotten when the player has agreed.
 claim before summit_book.forget(_) { dialog.confirm returned true }
+
+// So are camps. The only other way back is `Climb.restore`, which keeps them all.
+claim before Climb.go_back_to(_, _) { dialog.confirm returned true }
 
 view Page() {
   <main class="dark" on.keydown={press(event)} on.keyup={release(event)}>

@@ -150,12 +150,19 @@ pub fn show_title() {
   @is_on_title = true
 }
 
-pub fn restore() { go_back_to(@climb.earlier.size) }
+pub fn restore() {
+  @climb.restore()
+  carry_on_from_checkpoint()
+}
 
 pub fn go_back_to(index: Size) {
+  @climb.go_back_to(index)
+  carry_on_from_checkpoint()
+}
+
+fn carry_on_from_checkpoint() {
   close_panel()
   input.release_all()
-  @climb.go_back_to(index)
   save()
 }
 
