@@ -255,6 +255,10 @@ dialog.discard {
 }
 
 dialog.camps, dialog.which-climb { width: 26rem; p { color: var(--faded) } }
+
+/* The button that agrees to go back is well away from those that ask, so a second tap can't land on it. */
+main:has(dialog.camps) .confirm-buttons .danger { order: -1; margin-right: auto }
+
 dialog.book {
   width: 52rem;
 

@@ -1,7 +1,9 @@
 // Several tabs of one browser, which share its one saved climb.
 import random { Rng }
 import test_tabs { BrowserTab, css, open_tab, wait }
-import ./helpers { as_saved, checkpoint, hold, leave, logbook_at, open_with, readouts, resume_at }
+import ./helpers {
+  as_saved, checkpoint, hold, leave, logbook_at, open_with, readouts, resume_at, retreat_to,
+}
 
 with test_tabs
 
@@ -59,7 +61,11 @@ fn make(tab: BrowserTab, move: Move, edit rng: Rng) {
     :take_off => hold(tab, "up", 600ms)
     :go_back => {
       tab.press("c")
-      tab.click("Go back to Base Camp")
+      if tab.count(css(".camps li")) > 1 {
+        retreat_to(tab, "Base Camp")
+      } else {
+        tab.click("Go back to Base Camp")
+      }
     }
     :start_over => {
       tab.press("c")
@@ -139,7 +145,7 @@ test "keeping this climb saves it, and puts the other tab out of date" {
   tab.press("r")
   expect not is_asked(tab)
   other.click("Try to carry more")
-  other.click("Go back to Pangboche Crater")
+  retreat_to(other, "Pangboche Crater")
   expect is_asked(other) and other.is_focused("Use the saved climb")
   expect fresh_offer() == ["Continue from Lycus Foothills"]
 }

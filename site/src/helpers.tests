@@ -150,3 +150,9 @@ pub fn leave(tab: BrowserTab, part: Str) {
   tab.click(part)
   tab.click("Leave it behind")
 }
+
+// Chooses an earlier camp from the open list, and agrees to lose those above it.
+pub fn retreat_to(tab: BrowserTab, camp: Str) {
+  tab.click("Go back to {camp}")
+  tab.click(css(".confirm button", text: "Go back"))
+}

@@ -1,7 +1,7 @@
 import test_tabs { BrowserTab, becomes_true, css, open_tab, role }
 import ../helpers {
   blank_tab, finish, finished, last_hop, listed, nearly, open_with, put_in_book, readouts,
-  records_shown, without_clocks,
+  records_shown, retreat_to, without_clocks,
 }
 import ../rules/climb { Logbook, Waypoint }
 
@@ -38,7 +38,7 @@ test "both records keep the very picture that the summit showed, after going bac
   finish(tab, with_route(finished(42, 980, 379.4)))
   at_summit = download(tab, "section.summit")
   tab.click("Try to carry more")
-  tab.click("Go back to Base Camp")
+  retreat_to(tab, "Base Camp")
   tab.reload()
   saved = tab.stored(:local, "thin-air-ascent")
   tab.click("Summit book")

@@ -1,6 +1,7 @@
 import test_tabs { BrowserTab, css, wait }
 import ../helpers {
-  checkpoint, hold, leave, logbook_at, new_climb, on_phone, open_with, readouts, resume_at,
+  blank_tab, checkpoint, finish, finished, hold, leave, logbook_at, new_climb, on_phone, open_with,
+  put_in_book, readouts, resume_at, retreat_to,
 }
 import ../rules/camp { Camp }
 import ../rules/climb { Logbook }
@@ -27,7 +28,7 @@ test "with several camps behind it, R goes to the latest and each button goes to
   tab.press("r")
   expect readouts(tab) == ["5.50 mi", "45%", "1,625 g", "1,540 g", "70%"]
   tab.press("c")
-  tab.click("Go back to Lycus Foothills")
+  retreat_to(tab, "Lycus Foothills")
   expect readouts(tab) == ["0.90 mi", "88%", "3,162 g", "1,660 g", "90%"]
 }
 
@@ -88,7 +89,7 @@ test "the camps are listed with what they saved, and going back forgets the high
   tab.press("c")
   expect tab.texts(css(".camps li div"))
     == ["Base Camp 0.0 mi · 1,800 g · 100% charge", "Lava Falls 5.5 mi · 1,590 g · 54% charge"]
-  tab.click("Go back to Base Camp")
+  retreat_to(tab, "Base Camp")
   expect readouts(tab) == ["0.00 mi", "100%", "3,600 g", "1,800 g", "100%"]
   tab.click("Camps")
   expect tab.texts(css(".camps li strong")) == ["Base Camp"]
@@ -140,8 +141,8 @@ test "leaving the tab in flight pauses the game" {
 
 fn camps_listed(tab: BrowserTab) -> List<Text> { tab.texts(css(".camps li strong")) }
 
-// A climb to Frost Line by way of all eight camps. Its last two are in the shade, where the charge
-// stays as it was saved.
+// A climb to Frost Line by way of all eight camps. Its last two are in the shade below their pads,
+// where the charge stays as it was saved.
 fn eight_camps() -> Logbook {
   var logbook = logbook_at(checkpoint(:frost, [:cage, :radio], spent: 50_000, offset: -15.0))
   for camp in Camp.all[1..6] { logbook.earlier.push(checkpoint(camp)) }
@@ -163,4 +164,93 @@ test "on a phone, two taps on Camps forget no camp" {
   tab.tap("Continue from Frost Line")
   tab.tap("Camps")
   expect camps_listed(tab).size == 8
+}
+
+fn question(tab: BrowserTab) -> List<Text> { tab.texts(css(".confirm :is(h2, p)")) }
+
+test "each earlier camp asks, with how many would be lost, and refusing changes nothing" {
+  set_time_limit(120s)
+  tab = on_phone(eight_camps())
+  saved = tab.stored(:local, "thin-air-ascent")
+  tab.tap("Camps")
+  for (camp, lost) in [
+    ("Base Camp", "7 camps"), ("The Brink", "4 camps"), ("Collapse Pits", "1 camp"),
+  ] {
+    for refusal in ["enter", "escape"] {
+      tab.tap("Go back to {camp}")
+      expect question(tab) == ["Go back to {camp}?", "You'll lose {lost} above it."]
+      expect tab.is_focused("Cancel")
+      tab.press(refusal)
+      expect question(tab) == [] and camps_listed(tab).size == 8
+      expect readouts(tab)[3..] == ["1,610 g", "50%"]
+      expect tab.stored(:local, "thin-air-ascent") == saved
+    }
+  }
+
+  retreat_to(tab, "Collapse Pits")
+  expect readouts(tab)[0] == "8.35 mi" and readouts(tab)[3..] == ["1,660 g", "75%"]
+  tab.tap("Camps")
+  expect camps_listed(tab).size == 7
+}
+
+test "a second tap on any Go back can't agree, however the list is scrolled" {
+  tab = on_phone(eight_camps())
+  tab.tap("Camps")
+  tab.tap("Go back to Cloud Deck")
+  for (width, height) in [(320, 568), (360, 640), (844, 390), (1280, 800)] {
+    tab.resize(width, height)
+    agree = tab.bounding_box(css(".confirm button", text: "Go back"))
+    expect tab.bounding_boxes(css(".camps li button")).all(asks => agree.x + agree.width < asks.x)
+  }
+}
+
+test "the latest camp doesn't ask, and nor does R" {
+  tab = on_phone(eight_camps())
+  leave(tab, "Camera")
+  if each(true, false) {
+    tab.press("r")
+  } else {
+    tab.tap("Camps")
+    tab.tap("Go back to Frost Line")
+  }
+
+  expect tab.count(css("dialog")) == 0 and readouts(tab)[3] == "1,610 g"
+  tab.tap("Camps")
+  expect camps_listed(tab).size == 8
+}
+
+test "the summit counts as a camp, and its picture is warned of just while it isn't in the book" {
+  set_time_limit(120s)
+  tab = blank_tab()
+  for seed in 2..=21 {
+    put_in_book(tab, finished(seed, 870, 308.0), finished(seed, 870, 308.0))
+  }
+
+  finish(tab, finished(1, 980, 379.4))
+  loss = "You'll lose 1 camp above it."
+  warning = "{loss} Your summit picture will be lost too, so save it first if you want it."
+  expect detail_at_summit(tab) == warning
+  tab.click("Save the picture")
+  expect test_tabs.becomes_true(5s, () => tab.downloads().size == 1)
+
+  tab.click("Summit book")
+  tab.click("Forget mountain 2")
+  tab.click(css(".confirm button", text: "Forget"))
+  tab.click("Close")
+  tab.click("Add it")
+  expect detail_at_summit(tab) == loss
+
+  // Another tab forgets this mountain, and this one doesn't hear.
+  tab.store(:local, "thin-air-ascent-book/1", none, is_heard: false)
+  expect detail_at_summit(tab) == warning
+}
+
+// Reads what going back to Pangboche Crater would cost, and refuses.
+fn detail_at_summit(tab: BrowserTab) -> Text {
+  tab.click("Try to carry more")
+  tab.click("Go back to Pangboche Crater")
+  detail = question(tab)[1]
+  tab.click("Cancel")
+  tab.click("Close")
+  detail
 }

@@ -2,7 +2,7 @@
 import test_tabs { BrowserTab, css, wait }
 import ../helpers {
   as_saved, blank_tab, checkpoint, finished, hold, leave, logbook_at, put_in_book, readouts,
-  ticks_in, without_clocks,
+  retreat_to, ticks_in, without_clocks,
 }
 import ../rules/camp { Camp }
 import ../rules/climb { Checkpoint, Logbook, Waypoint }
@@ -59,7 +59,7 @@ test "the lines stay through a takeoff, R and a reload, and follow a new landing
   tab.click("Continue from The Brink")
   expect lines(tab) == ahead
   tab.press("c")
-  tab.click("Go back to Under the Scarp")
+  retreat_to(tab, "Under the Scarp")
   expect lines(tab) == []
   hold(tab, "up", 1s)
   wait(3s)
@@ -90,7 +90,7 @@ test "an old record has no times, and says nothing at a camp that it skipped" {
   expect lines(tab) == ["Your heaviest weighed 1,440 g here"]
   for camp in ["Lycus Foothills", "Base Camp"] {
     tab.press("c")
-    tab.click("Go back to {camp}")
+    retreat_to(tab, camp)
     expect lines(tab) == [] and tab.is_visible("Mission Control")
   }
 }

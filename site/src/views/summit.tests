@@ -1,5 +1,5 @@
 import test_tabs { BrowserTab, TestColor, css, wait }
-import ../helpers { checkpoint, finished, hold, logbook_at, open_with, readouts }
+import ../helpers { checkpoint, finished, hold, logbook_at, open_with, readouts, retreat_to }
 import ../rules/camp { Camp }
 import ../rules/climb { Climb, Logbook, Waypoint }
 import ../rules/craft { Controls }
@@ -98,7 +98,7 @@ test "the last hop ends the climb, and an earlier camp opens it again" {
   tab.key_up("up")
   expect tab.is_visible("You reached the summit")
   tab.click("Try to carry more")
-  tab.click("Go back to Base Camp")
+  retreat_to(tab, "Base Camp")
   expect readouts(tab)[3] == "1,800 g"
 }
 
