@@ -1,10 +1,12 @@
 // What the player is told when the browser can't keep a checkpoint.
+import json { Json }
+import random { Rng }
 import test_tabs { BrowserTab, css, wait }
 import ./helpers {
-  as_saved, checkpoint, hold, logbook_at, on_phone, readouts, resume_at, retreat_to,
+  as_saved, checkpoint, hold, logbook_at, on_phone, open_with, readouts, resume_at, retreat_to,
 }
 import ./rules/camp { Camp }
-import ./rules/climb { Checkpoint, Logbook }
+import ./rules/climb { Checkpoint, Climb, Logbook }
 
 with test_tabs
 
@@ -84,4 +86,88 @@ test "after a failed save and another tab's save, the next camp asks which climb
   tab.click("Keep this one")
   tab.reload()
   expect tab.is_visible("Continue from The Brink")
+}
+
+// What the test knows of the browser, and how many climbs other tabs have saved in it.
+data Browser { is_full: Bool = false, is_out_of_date: Bool = false, others: Int = 0 }
+data Stored is Json { logbook: Logbook }
+
+fn is_asked(tab: BrowserTab) -> Bool { tab.is_visible("Which climb do you want to keep?") }
+
+fn disturb(tab: BrowserTab, edit browser: Browser, edit rng: Rng) {
+  if rng.below(4) == 0 {
+    browser.others += 1
+    browser.is_out_of_date = true
+    other = as_saved(Climb(1 + browser.others).logbook())
+    tab.set_storage_full(false)
+    tab.store(:local, "thin-air-ascent", other, is_heard: rng.below(2) == 0)
+  }
+
+  browser.is_full = rng.below(2) == 0
+  tab.set_storage_full(browser.is_full)
+  if tab.is_visible(css(".toast[data-kind=warning]")) and rng.below(2) == 0 {
+    tab.click(css(".toast[data-kind=warning] button", text: "Dismiss"))
+  }
+}
+
+fn answer(tab: BrowserTab, edit browser: Browser, edit rng: Rng) {
+  expect is_asked(tab) == browser.is_out_of_date
+  if not browser.is_out_of_date { return }
+  if rng.below(3) == 0 { return tab.press("escape") }
+  tab.click("Keep this one")
+  browser.is_out_of_date = false
+}
+
+test "whatever happens to the storage, each new camp is saved, warned of or asked about" {
+  set_time_limit(180s)
+  var rng = random.new(each(1..=4)), browser = Browser {}
+  earlier = List.filled_by(8, i => on_pad_of(Camp.all[i + 1], Camp.all[i]))
+  tab = open_with(Logbook { ..logbook_at(checkpoint(:karzok)), earlier })
+  tab.resize(400, 600)
+  tab.click("Continue from Karzok Crater")
+  for index in reverse 0..8 {
+    disturb(tab, edit browser, edit rng)
+    tab.press("c")
+    retreat_to(tab, Camp.all[index].label)
+    answer(tab, edit browser, edit rng)
+    disturb(tab, edit browser, edit rng)
+    (camp, before) = (Camp.all[index + 1], stored_text(tab))
+    leave_ground(tab)
+    told = notices(tab).filter(notice => notice.contains(camp.label))
+    if browser.is_out_of_date {
+      expect told == [] and stored_text(tab) == before
+    } else if browser.is_full {
+      expect told == [warning(camp.label)] and stored_text(tab) == before
+    } else {
+      stored = json.decode<Stored>(stored_text(tab) else "").logbook
+      expect told == ["Checkpoint saved at {camp.label}"]
+      expect stored.seed == 1 and stored.latest.camp == camp
+      expect not tab.is_visible(css(".toast[data-kind=warning]"))
+    }
+
+    answer(tab, edit browser, edit rng)
+  }
+}
+
+const windows = [
+  (320, 568), (375, 553), (360, 640), (390, 844), (568, 320), (667, 375), (844, 390), (820, 1180),
+  (1280, 800),
+]
+
+test "every notice at once is clear of the flying buttons and the toolbar, in any window" {
+  set_time_limit(120s)
+  tab = on_phone(logbook_at(on_pad_of(:pangboche, :karzok)))
+  leave_ground(tab)
+  tab.set_storage_full(true)
+  tab.press("r")
+  for _ in 0..4 { tab.press("m") }
+  expect notices(tab).size == 3
+  for (width, height) in windows {
+    tab.resize(width, height)
+    controls = tab.bounding_boxes(css(".toolbar, .pad button"))
+    for box in tab.bounding_boxes(css(".toasts, .toast")) {
+      expect box.x >= 0.0 and box.x + box.width <= F64(width)
+      expect not controls.any(control => control.overlaps(box))
+    }
+  }
 }
