@@ -238,7 +238,7 @@ button.part {
 
 dialog { background: #26151f; color: var(--cream) }
 
-button:not(.primary, .ghost, .plain) { background: #4a3040 }
+button:not(.primary, .ghost, .plain) { background: #4a3040; color: var(--cream) }
 
 dialog.discard {
   width: 24rem;
@@ -277,8 +277,11 @@ dialog.summit { position: fixed; width: auto; height: auto; max-width: none; max
 
 dialog.help { width: 33rem; ul { display: grid; gap: 0.5rem; padding: 0; list-style: none } li { margin: 0 } b { color: var(--amber) } }
 
+/* Notices hang below the toolbar, and end well above the flying buttons. */
+
+.toasts { --toasts-inset: 4.75rem 1rem auto auto }
 .toast { border-color: var(--mint); background: #26151f; color: var(--cream) }
-.toasts { --toasts-inset: 4.5rem 1rem auto auto }
+.toast[data-kind=warning] { border-color: var(--amber); .toast-dismiss { display: none } }
 
 /* Touch screens */
 
@@ -297,7 +300,7 @@ dialog.help { width: 33rem; ul { display: grid; gap: 0.5rem; padding: 0; list-st
 @media (any-pointer: coarse) {
   .pad { display: flex }
   .tray { width: min(100% - 21rem, 56rem); margin-left: 3rem }
-  button.part kbd { display: none }
+  button.part kbd, .toast kbd { display: none }
 }
 
 /* Small windows, either way up */
@@ -325,11 +328,14 @@ dialog.help { width: 33rem; ul { display: grid; gap: 0.5rem; padding: 0; list-st
   .meter { font-size: 0.76rem; gap: 0.15rem; small { font-size: 0.68rem } }
   .radio { padding: 0.4rem 0.7rem; font-size: 0.76rem; .eyebrow { font-size: 0.6rem } }
   .tip { padding: 0.35rem 0.7rem; font-size: 0.82rem }
+  .toasts { --toasts-inset: 4rem 0.5rem auto auto; gap: 0.2rem }
+  .toast { gap: 0.4rem; padding: 0.2rem 0.3rem 0.2rem 0.7rem; font-size: 0.82rem; line-height: 1.2 }
 }
 
 @media (max-width: 700px) and (orientation: portrait) {
   .hud { grid-template: "progress progress" auto "instruments toolbar" auto "radio radio" minmax(0, 1fr) "tip tip" auto "tray tray" auto "pad pad" auto / minmax(0, 1fr) auto }
   .toolbar { display: grid; grid-template-columns: auto auto }
+  .toasts { --toasts-inset: 8.5rem 0.5rem auto auto; width: calc(100vw - 1rem) }
   .tray { width: 100%; margin-left: 0 }
   .pad { grid-area: pad; padding: 0.3rem 0.3rem 0.6rem }
   .radio .race { font-size: 0.68rem }

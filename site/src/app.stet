@@ -36,6 +36,9 @@ claim before summit_book.forget(_) { dialog.confirm returned true }
 // So are camps. The only other way back is `Climb.restore`, which keeps them all.
 claim before Climb.go_back_to(_, _) { dialog.confirm returned true }
 
+// A checkpoint is only said to be saved once it's been found in the browser.
+claim before toasts.show(_, kind, _) { kind != :success or game.is_in_browser returned true }
+
 view Page() {
   <main class="dark" on.keydown={press(event)} on.keyup={release(event)}>
     <Stage/>

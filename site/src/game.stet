@@ -44,7 +44,10 @@ fn Saved.replace(edit self, own: Logbook?, next: Logbook) {
   @logbook = next
 }
 
+// A slot whose save has failed keeps that value, and stops hearing other tabs. So one slot writes,
+// and another says what the browser really has.
 live saved = storage.slot("thin-air-ascent", Saved {})
+live writer = storage.slot("thin-air-ascent", Saved {}, shows_notice: false)
 
 // The climb that the browser has, whichever tab saved it.
 pub live stored_climb = @saved.value.climb()
@@ -53,9 +56,18 @@ pub live stored_climb = @saved.value.climb()
 // it's the one that the page opened with.
 var own_save = @stored_climb
 
+// This tab's latest save, if the browser wouldn't keep it.
+var refused_save: Logbook? = none
+
+// A refused save can be carried on from in this tab, unless another tab has saved since.
+live latest_save = if @stored_climb is none or @stored_climb == @own_save {
+  @refused_save else @stored_climb
+} else {
+  @stored_climb
+}
+
 // The climb to offer on the title screen. One that hasn't got past base camp isn't worth offering.
-pub live saved_climb: Logbook? = if @stored_climb is some(logbook)
-    and logbook.latest.camp != :base {
+pub live saved_climb: Logbook? = if @latest_save is some(logbook) and logbook.latest.camp != :base {
   logbook
 } else {
   none
@@ -111,7 +123,7 @@ pub fn random_seed() -> Seed { 1 + Random.below(99_999) }
 
 // `given_up` is the saved climb that the player agreed to lose, if they were asked.
 pub fn start(seed: Seed, given_up: Logbook?) {
-  if given_up is not none { @own_save = given_up }
+  if given_up is not none and given_up != @refused_save { @own_save = given_up }
   close_panel()
   play(Climb(seed))
   save()
@@ -120,9 +132,10 @@ pub fn start(seed: Seed, given_up: Logbook?) {
 // A tab that was asleep may not have heard of the latest save.
 pub fn resume() {
   @saved.read_again()
-  logbook = @stored_climb else return
+  logbook = @latest_save else return
   close_panel()
-  @own_save = logbook
+  if logbook != @refused_save { @refused_save = none }
+  @own_save = @stored_climb
   play(Climb.resume(logbook))
 }
 
@@ -233,14 +246,44 @@ table cue_for(event: Event) -> sound.Cue? {
 fn announce_camp() {
   if @climb.is_finished() { return sound.play(:summit) }
   sound.play(:camp)
-  if @panel == :which_climb { return }
-  toasts.show("Checkpoint saved at {@climb.latest.camp.label}", kind: :success, duration: 3s)
+  logbook = @climb.logbook()
+  if is_in_browser(logbook) {
+    toasts.show("Checkpoint saved at {logbook.latest.camp.label}", kind: :success, duration: 3s)
+  }
+}
+
+fn is_in_browser(logbook: Logbook) -> Bool {
+  @saved.read_again()
+  @stored_climb == logbook
 }
 
 fn save() {
-  (own, next) = (@own_save, @climb.logbook())
-  @saved.change(it => it.replace(own, next)) catch OutOfDate(_) { return open_panel(:which_climb) }
-  @own_save = next
+  next = @climb.logbook()
+  @saved.read_again()
+  var contents = copy @saved.value
+  contents.replace(@own_save, next) catch OutOfDate(_) {
+    @refused_save = none
+    return open_panel(:which_climb)
+  }
+
+  @writer.set(contents)
+  if is_in_browser(next) {
+    @own_save = next
+    @refused_save = none
+  } else {
+    @refused_save = next
+  }
+}
+
+live unsaved_camp = @refused_save?.latest.camp
+
+// There's one warning for each camp, which stays until it's dismissed or is no longer true.
+task warn_of_unsaved_camp {
+  restart on @unsaved_camp
+
+  camp = @unsaved_camp else return
+  text = "Your checkpoint at {camp.label} isn't saved. This browser's storage is full or blocked."
+  _ = await toasts.show_with_button(text, "Dismiss", kind: :warning, duration: 0s)
 }
 
 pub fn draw(pen: Pen, width: F64, height: F64) {

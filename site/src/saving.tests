@@ -3,7 +3,8 @@ import json { Json }
 import random { Rng }
 import test_tabs { BrowserTab, css, wait }
 import ./helpers {
-  as_saved, checkpoint, hold, logbook_at, on_phone, open_with, readouts, resume_at, retreat_to,
+  as_saved, blank_tab, checkpoint, finished, hold, last_hop, logbook_at, nearly, on_phone,
+  open_with, readouts, resume_at, retreat_to,
 }
 import ./rules/camp { Camp }
 import ./rules/climb { Checkpoint, Climb, Logbook }
@@ -49,11 +50,13 @@ test "with full storage each new camp warns, until there's room and one is saved
   tab.press("r")
   expect notices(tab) == [] and readouts(tab)[0] == "3.70 mi"
 
+  tab.tap("Camps")
   retreat_to(tab, "Lycus Foothills")
   tab.tap("Dismiss")
   leave_ground(tab)
   expect notices(tab) == [warning("Lava Falls")]
 
+  tab.tap("Camps")
   retreat_to(tab, "Base Camp")
   tab.set_storage_full(false)
   leave_ground(tab)
@@ -86,6 +89,41 @@ test "after a failed save and another tab's save, the next camp asks which climb
   tab.click("Keep this one")
   tab.reload()
   expect tab.is_visible("Continue from The Brink")
+}
+
+test "with nothing ever stored, the first camp warns again, and the tab still has its climb" {
+  set_time_limit(120s)
+  tab = blank_tab()
+  tab.set_storage_full(true)
+  tab.visit("/?mountain=1")
+  tab.click("Start the climb")
+  tab.click("Dismiss")
+  tab.key_down("right")
+  hold(tab, "up", 4200ms)
+  wait(800ms)
+  tab.key_up("right")
+  wait(3s)
+  expect notices(tab) == [warning("Lycus Foothills")] and stored_text(tab) is none
+  tab.press("c")
+  tab.click("Title screen")
+  tab.click("Continue from Lycus Foothills")
+  expect readouts(tab)[0] == "0.90 mi"
+}
+
+test "a lone tab whose summit wasn't saved is warned, and can start over without a second question" {
+  tab = open_with(nearly(finished(1, 980, 379.4)))
+  tab.click("Continue from Pangboche Crater")
+  tab.set_storage_full(true)
+  last_hop(tab)
+  expect notices(tab) == [warning("The Summit")]
+  tab.click("Climb again")
+  expect tab.is_visible("See your summit picture")
+  tab.set_storage_full(false)
+  tab.click("New climb")
+  tab.click("Start over")
+  expect tab.count(css("dialog")) == 0 and notices(tab) == []
+  tab.reload()
+  expect tab.is_visible("Start the climb")
 }
 
 // What the test knows of the browser, and how many climbs other tabs have saved in it.
@@ -123,7 +161,6 @@ test "whatever happens to the storage, each new camp is saved, warned of or aske
   var rng = random.new(each(1..=4)), browser = Browser {}
   earlier = List.filled_by(8, i => on_pad_of(Camp.all[i + 1], Camp.all[i]))
   tab = open_with(Logbook { ..logbook_at(checkpoint(:karzok)), earlier })
-  tab.resize(400, 600)
   tab.click("Continue from Karzok Crater")
   for index in reverse 0..8 {
     disturb(tab, edit browser, edit rng)

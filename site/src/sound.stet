@@ -1,17 +1,23 @@
 // The hum of the rotors, and a short tune for each thing that happens.
 import browser
 import storage
+import widgets/toasts
 
 pub type Cue = hop | touch | crash | discard | camp | summit
 
 data Speaker { context: AudioContext, hum: OscillatorNode, chop: OscillatorNode, volume: GainNode }
 
-live muted = storage.slot("thin-air-ascent-muted", false)
+// A slot's own notice would cover the flying buttons.
+live muted = storage.slot("thin-air-ascent-muted", false, shows_notice: false)
 pub live is_muted = @muted.value
 
 var speaker: Speaker? = none
 
-pub fn toggle() { @muted.set(not @is_muted) }
+pub fn toggle() {
+  had_failed = @muted.has_failed
+  @muted.set(not @is_muted)
+  if @muted.has_failed and not had_failed { toasts.show("The sound's setting isn't saved.") }
+}
 
 // A browser only allows sound after a click or a key press, so this is called when play begins.
 pub fn switch_on() {
