@@ -318,3 +318,30 @@ test "a tab whose last save found no room doesn't erase a climb that's been save
   tab.press("r")
   expect fresh_offer() == ["See your summit picture"]
 }
+
+// A tab at Frost Line, whose next save finds another tab's at Lycus Foothills.
+fn overtaken() -> BrowserTab {
+  tab = resume_at(checkpoint(:frost))
+  save_elsewhere(tab, logbook_at(checkpoint(:foothills)))
+  tab
+}
+
+const both_climbs: List<Text> = [
+  "The saved climb Mountain 1, at Lycus Foothills",
+  "This one Mountain 1, at Frost Line",
+]
+
+test "tapping Space raises the question and never answers it, but Enter does" {
+  tab = overtaken()
+  before = stored_text(tab)
+  for _ in 0..6 {
+    hold(tab, "space", 130ms)
+    wait(200ms)
+    expect choices(tab) == both_climbs and stored_text(tab) == before
+  }
+
+  tab.press_in("Keep this one", "space")
+  expect choices(tab) == both_climbs and stored_text(tab) == before
+  tab.press("enter")
+  expect not is_asked(tab) and fresh_offer() == ["Continue from Frost Line"]
+}
