@@ -345,3 +345,30 @@ test "tapping Space raises the question and never answers it, but Enter does" {
   tab.press("enter")
   expect not is_asked(tab) and fresh_offer() == ["Continue from Frost Line"]
 }
+
+test "whatever the flying keys do, and whichever button has the focus, the question stays open" {
+  set_time_limit(120s)
+  var rng = random.new(each(1..=3))
+  tab = overtaken()
+  before = stored_text(tab)
+  keys = ["space", "up", "left", "right", "w", "a", "d", "shift"]
+  var is_down = [false; 8]
+  tab.key_down("space")
+  is_down[0] = true
+  wait(1s)
+  for _ in 0..30 {
+    if rng.below(8) == 0 {
+      tab.focus(["Use the saved climb", "Keep this one"][rng.below(2)])
+    }
+
+    index = if rng.below(2) == 0 { 0 } else { rng.below(keys.size) }
+    if is_down[index] and rng.below(3) == 0 {
+      tab.key_repeat(keys[index])
+    } else {
+      if is_down[index] { tab.key_up(keys[index]) } else { tab.key_down(keys[index]) }
+      is_down[index] = not is_down[index]
+    }
+
+    expect choices(tab) == both_climbs and stored_text(tab) == before
+  }
+}
