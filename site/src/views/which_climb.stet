@@ -16,13 +16,19 @@ pub view WhichClimbDialog() {
       }
       <Choice label="This one" seed={game.climb.mountain.seed} camp={game.climb.latest.camp}/>
     </ul>
-    <footer>
+    <footer on.keydown={ignore_space(event)} on.keyup={ignore_space(event)}>
       <button autofocus disabled={game.stored_climb is none} on.click={game.resume()}>
         "Use the saved climb"
       </button>
       <button on.click={game.keep_this_climb()}>"Keep this one"</button>
     </footer>
   </Panel>
+}
+
+// The question comes up unbidden, so a Space is meant for the craft. Browsers differ on which half
+// of a press has to be stopped.
+fn ignore_space(key: KeyEvent) {
+  if key.key == " " { key.prevent_default() }
 }
 
 view Choice(label: Str, seed: Seed, camp: Camp) {
