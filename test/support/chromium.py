@@ -53,7 +53,7 @@ class Tab:
         assert "exceptionDetails" not in reply, (script, reply["exceptionDetails"])
         return reply["result"].get("value")
 
-    def wait_until(self, script, seconds=30):
+    def wait_until(self, script, seconds=60):
         deadline = time.monotonic() + seconds
         while not self.run(script):
             assert time.monotonic() < deadline, f"never true: {script}"

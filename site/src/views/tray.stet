@@ -6,6 +6,7 @@ import ../rules/air { ceiling, feet_per_mile }
 import ../rules/kit { Kit, without }
 import ../rules/part { Part, removable_parts }
 import ./panel { Panel }
+import ./still { keep_painted }
 
 table loss(part: Part) -> Str {
   :battery                        => "You'll only be able to charge to 60%."
@@ -61,12 +62,10 @@ view Emblem(part: Part) {
     width="160"
     height="160"
     aria-hidden="true"
-    on.mount={paint(element, part)}
+    on.mount={
+      await keep_painted(element, pen => helicopter.draw_emblem(pen, part, 80.0, 80.0, 66.0))
+    }
   ></canvas>
-}
-
-fn paint(canvas: HTMLCanvasElement, part: Part) {
-  helicopter.draw_emblem(canvas.get_context("2d") else return, part, 80.0, 80.0, 66.0)
 }
 
 pub view DiscardDialog(part: Part) {
