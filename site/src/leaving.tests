@@ -1,6 +1,8 @@
 // Leaving the page, which never hears of a key or a finger that's let go meanwhile.
-import test_tabs { BrowserTab, role, wait }
+import test_tabs { BrowserTab, css, role, wait }
 import ./helpers { as_saved, blank_tab, checkpoint, hold, logbook_at, readouts }
+import ./input { Control }
+import ./rules/camp { Camp }
 
 with test_tabs
 
@@ -30,4 +32,89 @@ test "Back and Forward return to a paused flight, whose rotors run down until â†
   expect readouts(tab)[4] == charge
   hold(tab, "up", 1s)
   expect readouts(tab)[4] < charge
+}
+
+type Way = other_tab | other_page | back
+type Hand = arrows | letters | fingers
+
+table key_for(hand: Hand, control: Control) -> Str? {
+  :fingers | _      => none
+  :arrows  | :spin  => "up"
+  :arrows  | :left  => "left"
+  :arrows  | :right => "right"
+  :letters | :spin  => "space"
+  :letters | :left  => "a"
+  :letters | :right => "d"
+}
+
+fn press(tab: BrowserTab, hand: Hand, controls: [Control]) {
+  for index, control in controls {
+    if key_for(hand, control) is some(key) {
+      tab.key_down(key)
+    } else {
+      tab.finger_down(css(".key-{control.name}"), 30.0, 30.0, finger: index + 1)
+    }
+  }
+}
+
+fn let_go(tab: BrowserTab, hand: Hand, controls: [Control]) {
+  for index, control in controls {
+    if key_for(hand, control) is some(key) {
+      tab.key_up(key)
+    } else {
+      tab.finger_up(finger: index + 1)
+    }
+  }
+}
+
+test "however the page is left, nothing is held on return, and it's paused just if the craft was busy" {
+  set_time_limit(120s)
+  way = each(Way.all)
+
+  // The craft flies at Under the Scarp, and winds its spring at Frost Line. Leaning is idle.
+  for (camp, control, hand, is_busy) in [
+    (Camp.scarp, Control.spin, Hand.arrows, true),
+    (Camp.scarp, Control.spin, Hand.fingers, true),
+    (Camp.frost, Control.spin, Hand.letters, true),
+    (Camp.frost, Control.spin, Hand.fingers, true),
+    (Camp.scarp, Control.left, Hand.letters, false),
+    (Camp.frost, Control.left, Hand.fingers, false),
+  ] {
+    tab = blank_tab()
+    tab.add_touch_screen()
+    tab.resize(360, 640)
+    tab.visit("/?elsewhere")
+    tab.store(:local, "thin-air-ascent", as_saved(logbook_at(checkpoint(camp))))
+    tab.visit("/")
+    tab.click("Continue from {camp.label}")
+    press(tab, hand, [control, :right])
+    wait(500ms)
+    expect tab.count(css(".pad .is-held")) == 2
+    leave_and_return(tab, way)
+    expect tab.count(css(".pad .is-held")) == 0 and tab.is_visible("Paused") == is_busy
+    let_go(tab, hand, [control, :right])
+
+    // A spring that was being wound has been eased off, and doesn't fire.
+    if is_busy { tab.click("Carry on") }
+    wait(300ms)
+    expect tab.is_visible("Land to leave a part") == (is_busy and camp == :scarp)
+    tab.close()
+  }
+}
+
+fn leave_and_return(tab: BrowserTab, way: Way) {
+  match way {
+    :other_tab => {
+      tab.hide()
+      tab.show()
+    }
+    :other_page => {
+      tab.visit("/?mountain=2")
+      tab.back()
+    }
+    :back => {
+      tab.back()
+      tab.forward()
+    }
+  }
 }
