@@ -194,10 +194,11 @@ pub fn open_book() {
 
 pub fn close_panel() { @panel = none }
 
-// A key that's let go in another window is never reported, and nobody is flying the craft.
-task pause_on_blur {
+// A key that's let go elsewhere is never reported, and nobody is flying the craft. Back and Forward
+// keep the page as it was with no blur, and so may a phone that turns to another app.
+task pause_on_leaving {
   loop {
-    await Window.wait_for(["blur"])
+    await Window.wait_for(["blur", "pagehide", "visibilitychange"])
     input.release_all()
     is_busy = @climb.craft.stance == :flying or @climb.craft.crouch > 0.0
     if @is_running and is_busy { open_panel(:help) }
