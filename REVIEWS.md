@@ -1,5 +1,8 @@
 # Reviews
 
+Of the bugs below, only the second review's 3 and 4 are still open. The first review's 4, and the questions that
+led to no change, are in README.md's known limits.
+
 ## 2027-01-09, of efeb604
 
 Four bugs were found, each seen in the built page in Chromium. Phones and touch were emulated.
