@@ -1,5 +1,5 @@
 import test_tabs { css, open_blank_tab, open_tab, wait }
-import ./helpers { checkpoint, hold, logbook_at, new_climb, open_with, readouts, resume_at }
+import ./helpers { checkpoint, logbook_at, new_climb, open_with, save_key, stored_text }
 import ./rules/camp { Camp }
 
 with test_tabs
@@ -40,18 +40,18 @@ test "whichever climb the title screen offers, it stays saved until the player a
   set_time_limit(120s)
   for camp in Camp.all[1..] {
     tab = open_with(logbook_at(checkpoint(camp)))
-    saved = tab.stored(:local, "thin-air-ascent")
+    saved = stored_text(tab)
     tab.press_in("Mountain", "enter")
-    expect tab.stored(:local, "thin-air-ascent") == saved
+    expect stored_text(tab) == saved
     tab.click("Start over")
-    expect tab.stored(:local, "thin-air-ascent") != saved
+    expect stored_text(tab) != saved
     tab.close()
   }
 }
 
 test "a damaged save or a bad link still leaves a game to start" {
   tab = open_blank_tab()
-  tab.store(:local, "thin-air-ascent", `{"logbook":{"seed":1}}`)
+  tab.store(:local, save_key, `{"logbook":{"seed":1}}`)
   tab.visit("/?mountain=everest")
   expect tab.is_enabled("Start the climb")
 }

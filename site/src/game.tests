@@ -1,17 +1,13 @@
 // Several tabs of one browser, which share its one saved climb.
 import random { Rng }
-import test_tabs { BrowserTab, css, open_tab, wait }
+import test_tabs { BrowserTab, becomes_true, css, open_tab, wait }
 import ./helpers {
-  as_saved, checkpoint, hold, leave, logbook_at, open_with, readouts, resume_at, retreat_to,
+  as_saved, checkpoint, choices, hold, is_asked, leave, logbook_at, open_with, readouts, resume_at,
+  retreat_to, save_elsewhere, save_key, stored_text,
 }
+import ./rules/climb { Climb }
 
 with test_tabs
-
-fn stored_text(tab: BrowserTab) -> Text? { tab.stored(:local, "thin-air-ascent") }
-fn is_asked(tab: BrowserTab) -> Bool { tab.is_visible("Which climb do you want to keep?") }
-
-// The climbs that the question names.
-fn choices(tab: BrowserTab) -> List<Text> { tab.texts(css("dialog li")) }
 
 fn fresh_offer() -> List<Text> {
   tab = open_tab("/")
@@ -178,11 +174,6 @@ test "a second tab that only continues the climb doesn't put the first out of da
   expect not is_asked(tab) and stored_text(tab) != before
 }
 
-// Stands in for another tab. A tab that's frozen doesn't hear of a save.
-fn save_elsewhere(tab: BrowserTab, logbook: Logbook, is_heard: Bool = true) {
-  tab.store(:local, "thin-air-ascent", as_saved(logbook), is_heard: is_heard)
-}
-
 test "whichever climb is kept, its checkpoint gives the parts and the charge that it saved" {
   (answer, mass, charge) =
     each(("Use the saved climb", "1,660 g", "40%"), ("Keep this one", "1,750 g", "75%"))
@@ -245,7 +236,7 @@ test "a lone tab isn't asked after its storage has been full, cleared or damaged
 
   off_the_mountain = as_saved(logbook_at(checkpoint(:lava, offset: 5000.0)))
   for text in [none, some("[oops"), some(off_the_mountain[..])] {
-    tab.store(:local, "thin-air-ascent", text)
+    tab.store(:local, save_key, text)
     wait(200ms)
     tab.press("r")
     expect not is_asked(tab) and fresh_offer() == ["Continue from Lycus Foothills"]
@@ -258,11 +249,11 @@ test "at the summit, choosing another finished climb changes the picture too" {
   hold(tab, "up", 1s)
   tab.click("Use the saved climb")
   tab.click("Save the picture")
-  expect test_tabs.becomes_true(5s, () => tab.downloads().size == 1)
+  expect becomes_true(5s, () => tab.downloads().size == 1)
   tab.click("Climb again")
   tab.click("See your summit picture")
   tab.click("Save the picture")
-  expect test_tabs.becomes_true(5s, () => tab.downloads().size == 2)
+  expect becomes_true(5s, () => tab.downloads().size == 2)
   is_same_picture = tab.downloads()[0] == tab.downloads()[1]
   expect is_same_picture
 }

@@ -64,12 +64,22 @@ pub fn without_clocks(take logbook: Logbook) -> Logbook {
 
 pub fn ticks_in(seconds: F64) -> Size { (seconds * 120.0).round().to_int() else panic("no time") }
 
+// The keys and the format are written out here, so a game that changed them would fail its tests.
+pub const save_key = "thin-air-ascent"
+pub fn book_key(seed: Int) -> Text { "thin-air-ascent-book/{seed}" }
 pub fn as_saved(logbook: Logbook) -> Text { "\{\"logbook\":{json.encode(logbook)}}" }
+
+pub fn stored_text(tab: BrowserTab) -> Text? { tab.stored(:local, save_key) }
+
+// Stands in for another tab that saves this climb. A tab that's frozen doesn't hear of it.
+pub fn save_elsewhere(tab: BrowserTab, logbook: Logbook, is_heard: Bool = true) {
+  tab.store(:local, save_key, as_saved(logbook), is_heard: is_heard)
+}
 
 // Opens the title screen in a browser that has this logbook saved.
 pub fn open_with(logbook: Logbook) -> BrowserTab {
   tab = open_blank_tab()
-  tab.store(:local, "thin-air-ascent", as_saved(logbook))
+  save_elsewhere(tab, logbook)
   tab.visit("/")
   tab.set_frame_rate(10)
   tab
@@ -86,7 +96,7 @@ pub fn on_phone(logbook: Logbook) -> BrowserTab {
   tab = blank_tab()
   tab.add_touch_screen()
   tab.resize(360, 640)
-  tab.store(:local, "thin-air-ascent", as_saved(logbook))
+  save_elsewhere(tab, logbook)
   tab.visit("/")
   tab.tap(css(".title-screen > button"))
   tab
@@ -94,7 +104,7 @@ pub fn on_phone(logbook: Logbook) -> BrowserTab {
 
 // Stands in for another tab that enters these climbs in the summit book.
 pub fn put_in_book(tab: BrowserTab, heaviest: Logbook, fastest: Logbook, is_heard: Bool = true) {
-  key = "thin-air-ascent-book/{heaviest.seed}"
+  key = book_key(heaviest.seed)
   tab.store(:local, key, Records { heaviest, fastest }.text(), is_heard: is_heard)
 }
 
@@ -114,7 +124,7 @@ pub fn last_hop(tab: BrowserTab) {
 
 // Saves the climb just short of the summit, as another tab would, and then finishes it in this one.
 pub fn finish(tab: BrowserTab, logbook: Logbook) {
-  tab.store(:local, "thin-air-ascent", as_saved(nearly(logbook)))
+  save_elsewhere(tab, nearly(logbook))
   tab.visit("/")
   tab.click("Continue from Pangboche Crater")
   last_hop(tab)
@@ -125,6 +135,11 @@ pub fn blank_tab() -> BrowserTab {
   tab.set_frame_rate(10)
   tab
 }
+
+pub fn is_asked(tab: BrowserTab) -> Bool { tab.is_visible("Which climb do you want to keep?") }
+
+// The climbs that this question names.
+pub fn choices(tab: BrowserTab) -> List<Text> { tab.texts(css("dialog li")) }
 
 // The records on the summit screen.
 pub fn records_shown(tab: BrowserTab) -> List<Text> { tab.texts(css(".summit .record")) }

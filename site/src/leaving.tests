@@ -1,6 +1,6 @@
 // Leaving the page, which never hears of a key or a finger that's let go meanwhile.
 import test_tabs { BrowserTab, css, role, wait }
-import ./helpers { as_saved, blank_tab, checkpoint, hold, logbook_at, readouts }
+import ./helpers { blank_tab, checkpoint, hold, logbook_at, readouts, save_elsewhere }
 import ./input { Control }
 import ./rules/camp { Camp }
 
@@ -11,7 +11,7 @@ fn figures(tab: BrowserTab) -> List<Text> { readouts(tab) + tab.texts(role(:time
 test "Back and Forward return to a paused flight, whose rotors run down until ↑ is pressed" {
   set_time_limit(120s)
   tab = blank_tab()
-  tab.store(:local, "thin-air-ascent", as_saved(logbook_at(checkpoint(:scarp, [:gauge]))))
+  save_elsewhere(tab, logbook_at(checkpoint(:scarp, [:gauge])))
   tab.visit("/?elsewhere")
   tab.visit("/")
   tab.click("Continue from Under the Scarp")
@@ -84,7 +84,7 @@ test "however the page is left, nothing is held on return, and it's paused just 
     tab.add_touch_screen()
     tab.resize(360, 640)
     tab.visit("/?elsewhere")
-    tab.store(:local, "thin-air-ascent", as_saved(logbook_at(checkpoint(camp))))
+    save_elsewhere(tab, logbook_at(checkpoint(camp)))
     tab.visit("/")
     tab.click("Continue from {camp.label}")
     press(tab, hand, [control, :right])

@@ -3,15 +3,14 @@ import json { Json }
 import random { Rng }
 import test_tabs { BrowserTab, css, wait }
 import ./helpers {
-  as_saved, blank_tab, checkpoint, finished, hold, last_hop, logbook_at, nearly, on_phone,
-  open_with, readouts, resume_at, retreat_to,
+  as_saved, blank_tab, checkpoint, choices, finished, hold, is_asked, last_hop, logbook_at, nearly,
+  on_phone, open_with, readouts, resume_at, retreat_to, save_key, stored_text,
 }
 import ./rules/camp { Camp }
 import ./rules/climb { Checkpoint, Climb, Logbook }
 
 with test_tabs
 
-fn stored_text(tab: BrowserTab) -> Text? { tab.stored(:local, "thin-air-ascent") }
 fn notices(tab: BrowserTab) -> List<Text> { tab.texts(css(".toast > span")) }
 
 fn warning(camp: Str) -> Text {
@@ -81,9 +80,9 @@ test "after a failed save and another tab's save, the next camp asks which climb
   tab.click("Dismiss")
   tab.set_storage_full(false)
   other = as_saved(logbook_at(checkpoint(:lava)))
-  tab.store(:local, "thin-air-ascent", other, is_heard: each(true, false))
+  tab.store(:local, save_key, other, is_heard: each(true, false))
   leave_ground(tab)
-  expect tab.texts(css("dialog li"))
+  expect choices(tab)
     == ["The saved climb Mountain 1, at Lava Falls", "This one Mountain 1, at The Brink"]
   expect notices(tab) == [] and stored_text(tab) == other
   tab.click("Keep this one")
@@ -130,15 +129,13 @@ test "a lone tab whose summit wasn't saved is warned, and can start over without
 data Browser { is_full: Bool = false, is_out_of_date: Bool = false, others: Int = 0 }
 data Stored is Json { logbook: Logbook }
 
-fn is_asked(tab: BrowserTab) -> Bool { tab.is_visible("Which climb do you want to keep?") }
-
 fn disturb(tab: BrowserTab, edit browser: Browser, edit rng: Rng) {
   if rng.below(4) == 0 {
     browser.others += 1
     browser.is_out_of_date = true
     other = as_saved(Climb(1 + browser.others).logbook())
     tab.set_storage_full(false)
-    tab.store(:local, "thin-air-ascent", other, is_heard: rng.below(2) == 0)
+    tab.store(:local, save_key, other, is_heard: rng.below(2) == 0)
   }
 
   browser.is_full = rng.below(2) == 0

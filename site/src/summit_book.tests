@@ -1,13 +1,11 @@
 import random
 import test_tabs { BrowserTab, css }
 import ./helpers {
-  as_saved, blank_tab, finish, finished, last_hop, listed, nearly, open_with, records_shown,
-  without_clocks,
+  as_saved, blank_tab, book_key, finish, finished, last_hop, listed, nearly, open_with,
+  records_shown, save_elsewhere, save_key, stored_text, without_clocks,
 }
 
 with test_tabs
-
-fn saved_text(tab: BrowserTab) -> Text? { tab.stored(:local, "thin-air-ascent") }
 
 const both_new: List<Text> = [
   "Heaviest 980 g · 6:19 · 0 crashes New record",
@@ -17,14 +15,14 @@ const both_new: List<Text> = [
 test "a finished climb from before the book is entered as the page opens, and left as it was" {
   climb = without_clocks(finished(1, 980, 379.0))
   tab = open_with(climb)
-  expect tab.stored(:local, key_of(1)) is not none and saved_text(tab) == as_saved(climb)
+  expect tab.stored(:local, book_key(1)) is not none and stored_text(tab) == as_saved(climb)
   tab.click("See your summit picture")
   expect records_shown(tab) == both_new
 }
 
 test "if there's no room for it then, it's entered the next time" {
   tab = blank_tab()
-  tab.store(:local, "thin-air-ascent", as_saved(without_clocks(finished(1, 980, 379.0))))
+  save_elsewhere(tab, without_clocks(finished(1, 980, 379.0)))
   tab.set_storage_full(true)
   tab.visit("/")
   tab.click("See your summit picture")
@@ -36,8 +34,8 @@ test "if there's no room for it then, it's entered the next time" {
 }
 
 test "an old climb that isn't finished isn't entered" {
-  tab = open_with(helpers.nearly(without_clocks(finished(1, 980, 379.0))))
-  expect tab.stored_keys(:local) == ["thin-air-ascent"]
+  tab = open_with(nearly(without_clocks(finished(1, 980, 379.0))))
+  expect tab.stored_keys(:local) == [save_key]
 }
 
 test "the question before a new climb only warns of a picture that isn't in the book" {
@@ -49,7 +47,7 @@ test "the question before a new climb only warns of a picture that isn't in the 
   expect tab.is_visible("Your summit picture stays in the summit book.")
   expect not tab.is_visible(warning)
   tab.click("Cancel")
-  tab.store(:local, key_of(42), none, is_heard: false)
+  tab.store(:local, book_key(42), none, is_heard: false)
   tab.click("New climb")
   expect tab.is_visible(warning)
 }

@@ -1,7 +1,8 @@
 import test_tabs { BrowserTab, becomes_true, css, open_tab, role }
 import ../helpers {
-  blank_tab, finish, finished, last_hop, listed, nearly, open_with, put_in_book, readouts,
-  records_shown, retreat_to, without_clocks,
+  blank_tab, book_key, checkpoint, finish, finished, hold, is_asked, last_hop, listed, logbook_at,
+  nearly, open_with, put_in_book, readouts, records_shown, retreat_to, save_elsewhere, stored_text,
+  without_clocks,
 }
 import ../rules/climb { Logbook, Waypoint }
 
@@ -40,7 +41,7 @@ test "both records keep the very picture that the summit showed, after going bac
   tab.click("Try to carry more")
   retreat_to(tab, "Base Camp")
   tab.reload()
-  saved = tab.stored(:local, "thin-air-ascent")
+  saved = stored_text(tab)
   tab.click("Summit book")
   expect listed(tab) == [42]
   for category in ["Heaviest", "Fastest"] {
@@ -51,7 +52,7 @@ test "both records keep the very picture that the summit showed, after going bac
     tab.press("escape")
   }
 
-  expect listed(tab) == [42] and tab.stored(:local, "thin-air-ascent") == saved
+  expect listed(tab) == [42] and stored_text(tab) == saved
 }
 
 test "an out-of-date tab's climb is entered, and looking at it leaves the saved climb alone" {
@@ -64,7 +65,7 @@ test "an out-of-date tab's climb is entered, and looking at it leaves the saved 
   other.close()
   tab.show()
   last_hop(tab)
-  expect tab.is_visible("Which climb do you want to keep?")
+  expect is_asked(tab)
   tab.press("escape")
   expect records_shown(tab)[0] == "Heaviest 980 g · 6:19 · 0 crashes New record"
   tab.close()
@@ -95,9 +96,9 @@ test "mountains are listed by number, and damage costs only the damaged record" 
     )
   }
 
-  key = "thin-air-ascent-book/42"
+  key = book_key(42)
   tab.store(:local, key, (tab.stored(:local, key) else "").replace(`"grams":1050`, `"grams":1`))
-  tab.store(:local, "thin-air-ascent-book/8", "[oops")
+  tab.store(:local, book_key(8), "[oops")
   tab.reload()
   expect tab.is_visible("Continue from Pangboche Crater")
   tab.click("Summit book")
@@ -114,13 +115,9 @@ test "a forgotten mountain stays forgotten, and its saved climb can be added aga
   set_time_limit(120s)
   climb = finished(1, 980, 379.4)
   tab = blank_tab()
-  if each(true, false) {
-    tab.store(:local, "thin-air-ascent", helpers.as_saved(without_clocks(climb)))
-  } else {
-    finish(tab, climb)
-  }
+  if each(true, false) { save_elsewhere(tab, without_clocks(climb)) } else { finish(tab, climb) }
 
-  saved = tab.stored(:local, "thin-air-ascent")
+  saved = stored_text(tab)
   tab.visit("/")
   for _ in 0..2 {
     tab.click("Summit book")
@@ -130,7 +127,7 @@ test "a forgotten mountain stays forgotten, and its saved climb can be added aga
     forget(tab, 1)
     tab.reload()
     tab.click("Summit book")
-    expect listed(tab) == [] and tab.stored(:local, "thin-air-ascent") == saved
+    expect listed(tab) == [] and stored_text(tab) == saved
     tab.click("Close")
     tab.click("See your summit picture")
     expect tab.is_visible(css("#poster")) and records_shown(tab) == []
@@ -140,7 +137,7 @@ test "a forgotten mountain stays forgotten, and its saved climb can be added aga
 }
 
 fn book_texts(tab: BrowserTab) -> List<Text?> {
-  List.filled_by(21, i => tab.stored(:local, "thin-air-ascent-book/{i + 1}"))
+  List.filled_by(21, i => tab.stored(:local, book_key(i + 1)))
 }
 
 test "a full book drops nothing, and takes a new mountain once another has been forgotten" {
@@ -170,9 +167,7 @@ test "Climb it starts that mountain afresh, and asks just when a new climb would
   tab = blank_tab()
   put_in_book(tab, finished(42, 980, 379.0), finished(42, 980, 379.0))
   has_climb = each(true, false)
-  if has_climb {
-    tab.store(:local, "thin-air-ascent", helpers.as_saved(nearly(finished(7, 870, 300.0))))
-  }
+  if has_climb { save_elsewhere(tab, nearly(finished(7, 870, 300.0))) }
 
   tab.visit("/")
   tab.press_in("Summit book", "enter")
@@ -187,13 +182,13 @@ test "Climb it starts that mountain afresh, and asks just when a new climb would
 
   expect tab.address() == "/?mountain=42" and not tab.is_visible(role(:dialog))
   expect readouts(tab) == ["0.00 mi", "100%", "3,600 g", "1,800 g", "100%"]
-  helpers.hold(tab, "space", 1s)
+  hold(tab, "space", 1s)
   expect readouts(tab)[0] != "0.00 mi"
 }
 
 test "changing the book doesn't put another tab out of date" {
   set_time_limit(120s)
-  tab = open_with(helpers.logbook_at(helpers.checkpoint(:lava)))
+  tab = open_with(logbook_at(checkpoint(:lava)))
   put_in_book(tab, finished(1, 980, 379.0), finished(1, 980, 379.0))
   tab.click("Continue from Lava Falls")
   other = blank_tab()

@@ -1,7 +1,7 @@
-import test_tabs { BrowserTab, css, wait }
+import test_tabs { BrowserTab, becomes_true, css, wait }
 import ../helpers {
-  blank_tab, checkpoint, finish, finished, hold, leave, logbook_at, new_climb, on_phone, open_with,
-  put_in_book, readouts, resume_at, retreat_to,
+  blank_tab, book_key, checkpoint, finish, finished, hold, leave, logbook_at, new_climb, on_phone,
+  open_with, put_in_book, readouts, resume_at, retreat_to, stored_text,
 }
 import ../rules/camp { Camp }
 import ../rules/climb { Logbook }
@@ -40,7 +40,7 @@ test "a reload after a wreck between camps gives the last checkpoint, and still 
   tab.reload()
   tab.click("Continue from Lycus Foothills")
   expect tab.is_enabled("Radio") and readouts(tab)[3] == "1,720 g"
-  expect (tab.stored(:local, "thin-air-ascent") else "").contains(`"crashes":1`)
+  expect (stored_text(tab) else "").contains(`"crashes":1`)
 }
 
 test "what's left at a camp is saved by the takeoff, even across a reload" {
@@ -171,7 +171,7 @@ fn question(tab: BrowserTab) -> List<Text> { tab.texts(css(".confirm :is(h2, p)"
 test "each earlier camp asks, with how many would be lost, and refusing changes nothing" {
   set_time_limit(120s)
   tab = on_phone(eight_camps())
-  saved = tab.stored(:local, "thin-air-ascent")
+  saved = stored_text(tab)
   tab.tap("Camps")
   for (camp, lost) in [
     ("Base Camp", "7 camps"), ("The Brink", "4 camps"), ("Collapse Pits", "1 camp"),
@@ -183,7 +183,7 @@ test "each earlier camp asks, with how many would be lost, and refusing changes 
       tab.press(refusal)
       expect question(tab) == [] and camps_listed(tab).size == 8
       expect readouts(tab)[3..] == ["1,610 g", "50%"]
-      expect tab.stored(:local, "thin-air-ascent") == saved
+      expect stored_text(tab) == saved
     }
   }
 
@@ -231,7 +231,7 @@ test "the summit counts as a camp, and its picture is warned of just while it is
   warning = "{loss} Your summit picture will be lost too, so save it first if you want it."
   expect detail_at_summit(tab) == warning
   tab.click("Save the picture")
-  expect test_tabs.becomes_true(5s, () => tab.downloads().size == 1)
+  expect becomes_true(5s, () => tab.downloads().size == 1)
 
   tab.click("Summit book")
   tab.click("Forget mountain 2")
@@ -241,7 +241,7 @@ test "the summit counts as a camp, and its picture is warned of just while it is
   expect detail_at_summit(tab) == loss
 
   // Another tab forgets this mountain, and this one doesn't hear.
-  tab.store(:local, "thin-air-ascent-book/1", none, is_heard: false)
+  tab.store(:local, book_key(1), none, is_heard: false)
   expect detail_at_summit(tab) == warning
 }
 

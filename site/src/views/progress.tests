@@ -1,7 +1,7 @@
 import test_tabs { BrowserTab, css, open_tab, role, wait }
 import ../helpers {
-  as_saved, blank_tab, checkpoint, finished, hold, last_hop, leave, logbook_at, nearly, open_with,
-  put_in_book, records_shown, ticks_in,
+  blank_tab, checkpoint, finished, hold, last_hop, leave, logbook_at, nearly, open_with,
+  put_in_book, records_shown, save_elsewhere, ticks_in,
 }
 import ../rules/camp { Camp }
 import ../rules/climb { Checkpoint, Logbook }
@@ -124,7 +124,7 @@ fn racing_on_phone(latest: Checkpoint, seconds: F64) -> BrowserTab {
   put_in_book(tab, record, record)
   ticks = ticks_in(seconds)
   climb = Logbook { ..logbook_at(Checkpoint { ..latest, arrival_ticks: ticks }), ticks }
-  tab.store(:local, "thin-air-ascent", as_saved(climb))
+  save_elsewhere(tab, climb)
   tab.visit("/")
   tab.tap("Continue from {latest.camp.label}")
   tab

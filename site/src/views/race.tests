@@ -1,8 +1,8 @@
 // What the page shows on a mountain that has records.
 import test_tabs { BrowserTab, css, wait }
 import ../helpers {
-  as_saved, blank_tab, checkpoint, finished, hold, leave, logbook_at, put_in_book, readouts,
-  retreat_to, ticks_in, without_clocks,
+  blank_tab, book_key, checkpoint, finished, hold, leave, logbook_at, put_in_book, readouts,
+  retreat_to, save_elsewhere, stored_text, ticks_in, without_clocks,
 }
 import ../rules/camp { Camp }
 import ../rules/climb { Checkpoint, Logbook, Waypoint }
@@ -33,7 +33,7 @@ fn heaviest() -> Logbook {
 fn racing(climb: Logbook, heavy: Logbook, fast: Logbook) -> BrowserTab {
   tab = blank_tab()
   put_in_book(tab, heavy, fast)
-  tab.store(:local, "thin-air-ascent", as_saved(climb))
+  save_elsewhere(tab, climb)
   tab.visit("/")
   tab.click(css(".title-screen > button"))
   tab
@@ -140,7 +140,7 @@ test "Fastest's route is a trail that belongs to no part, and goes when it's for
   for part in ["Radio", "Camera", "Height gauge"] { leave(tab, part) }
   wait(200ms)
   expect shows_trail(tab, 6.0)
-  tab.store(:local, "thin-air-ascent-book/1", none)
+  tab.store(:local, book_key(1), none)
   wait(200ms)
   expect not shows_trail(tab, 6.0)
 }
@@ -155,8 +155,8 @@ test "a flight, and what its checkpoint restores, are the same with records as w
     in_flight = readouts(tab)
     wait(5s)
     tab.press("r")
-    end = (in_flight, readouts(tab), tab.stored(:local, "thin-air-ascent"))
-    tab.store(:local, "thin-air-ascent-book/1", none)
+    end = (in_flight, readouts(tab), stored_text(tab))
+    tab.store(:local, book_key(1), none)
     tab.close()
     end
   })
@@ -170,7 +170,7 @@ test "on a phone, both lines are clear of the craft at its highest, and of the o
   tab = blank_tab()
   tab.add_touch_screen()
   put_in_book(tab, heaviest(), fastest())
-  tab.store(:local, "thin-air-ascent", as_saved(logbook_at(reached(:brink, 999.0))))
+  save_elsewhere(tab, logbook_at(reached(:brink, 999.0)))
   tab.visit("/")
   tab.tap("Continue from The Brink")
   for (width, height) in [(320, 568), (375, 553), (360, 640), (390, 844), (667, 375), (844, 390)] {

@@ -1,6 +1,6 @@
 import test_tabs { css }
 import ../helpers {
-  blank_tab, finish, finished, last_hop, nearly, open_with, put_in_book, records_shown,
+  blank_tab, finish, finished, last_hop, nearly, open_with, put_in_book, records_shown, save_key,
 }
 
 with test_tabs
@@ -65,5 +65,5 @@ test "after a reload, the summit screen says that there's no room just if there'
   tab.set_storage_full(is_full)
   tab.click("See your summit picture")
   expect tab.is_visible(no_room) == is_full and tab.is_visible("Add it")
-  expect tab.stored_keys(:local) == ["thin-air-ascent"]
+  expect tab.stored_keys(:local) == [save_key]
 }

@@ -1,4 +1,4 @@
-import test_tabs { BrowserTab, TestColor, css, wait }
+import test_tabs { BrowserTab, TestColor, becomes_true, css, wait }
 import ../helpers { checkpoint, finished, hold, logbook_at, open_with, readouts, retreat_to }
 import ../rules/camp { Camp }
 import ../rules/climb { Climb, Logbook, Waypoint }
@@ -81,7 +81,7 @@ test "the story has the totals, and the pieces from the lowest up" {
 test "the picture can be saved" {
   tab = finished_climb()
   tab.click("Save the picture")
-  expect test_tabs.becomes_true(5s, () => tab.downloads().size == 1)
+  expect becomes_true(5s, () => tab.downloads().size == 1)
   expect tab.downloads()[0].name == "thin-air-ascent-1.png"
   expect tab.downloads()[0].body[1..4] == "PNG".bytes
 }
