@@ -1,11 +1,11 @@
 import test_tabs { css, open_blank_tab, open_tab, wait }
-import ./helpers { checkpoint, logbook_at, new_climb, open_with, save_key, stored_text }
+import ./helpers { checkpoint, logbook_at, open_game, play_game, save_key, stored_text }
 import ./rules/camp { Camp }
 
 with test_tabs
 
 test "holding the up arrow lifts the craft away from the ground" {
-  tab = new_climb()
+  tab = play_game()
   wait(2s)
   ground = tab.color_at(css(".stage"), 100.0, 560.0)
   tab.key_down("up")
@@ -24,7 +24,7 @@ test "a link names the mountain, and a number that isn't one can't be started" {
 }
 
 test "a saved climb is offered, and isn't replaced without asking" {
-  tab = open_with(logbook_at(checkpoint(:lava)))
+  tab = open_game(logbook_at(checkpoint(:lava)))
   tab.click("New climb")
   expect tab.is_visible("Your climb to Lava Falls will be forgotten.")
   tab.click("Cancel")
@@ -39,7 +39,7 @@ test "a saved climb is offered, and isn't replaced without asking" {
 test "whichever climb the title screen offers, it stays saved until the player agrees to lose it" {
   set_time_limit(120s)
   for camp in Camp.all[1..] {
-    tab = open_with(logbook_at(checkpoint(camp)))
+    tab = open_game(logbook_at(checkpoint(camp)))
     saved = stored_text(tab)
     tab.press_in("Mountain", "enter")
     expect stored_text(tab) == saved
@@ -59,21 +59,21 @@ test "a damaged save or a bad link still leaves a game to start" {
 test "a save that has lost part of its route isn't offered" {
   var logbook = logbook_at(checkpoint(:lava))
   logbook.latest.route_size = 1
-  expect open_with(logbook).is_enabled("Start the climb")
+  expect open_game(logbook).is_enabled("Start the climb")
 }
 
 test "nor is one that would drop the craft through the mountain" {
-  expect open_with(logbook_at(checkpoint(:pangboche, offset: 5000.0))).is_enabled("Start the climb")
+  expect open_game(logbook_at(checkpoint(:pangboche, offset: 5000.0))).is_enabled("Start the climb")
 }
 
 test "nor is one whose clock can't go any further" {
   var logbook = logbook_at(checkpoint(:lava))
   logbook.ticks = 1 << 56
-  expect open_with(logbook).is_enabled("Start the climb")
+  expect open_game(logbook).is_enabled("Start the climb")
 }
 
 test "the sound stays off after a reload" {
-  tab = new_climb()
+  tab = play_game()
   tab.press("m")
   tab.reload()
   tab.click("Start the climb")
@@ -83,7 +83,7 @@ test "the sound stays off after a reload" {
 
 test "random clicks and keys don't break the page" {
   set_time_limit(120s)
-  tab = new_climb()
+  tab = play_game()
   tab.set_frame_rate(4)
   tab.run_random_steps(40)
   expect tab.is_visible(css(".stage"))

@@ -1,10 +1,10 @@
 import test_tabs { BrowserTab }
-import ./helpers { new_climb, readouts }
+import ./helpers { play_game, readouts }
 
 with test_tabs
 
 test "holding P down ends a pause, and doesn't start another" {
-  tab = new_climb()
+  tab = play_game()
   tab.press("p")
   expect tab.is_visible("Paused")
   tab.key_down("p")
@@ -13,7 +13,7 @@ test "holding P down ends a pause, and doesn't start another" {
 }
 
 test "letting go of Space after choosing a part doesn't leave it behind" {
-  tab = new_climb()
+  tab = play_game()
   tab.key_down("space")
   tab.click("Radio")
   tab.key_repeat("space")
@@ -34,7 +34,7 @@ fn is_repeat_ignored(tab: BrowserTab, key: Str) -> Bool {
 }
 
 test "no command does any more when its key repeats" {
-  tab = new_climb()
+  tab = play_game()
   for command in all() {
     tab.key_down(command.keys)
     expect is_repeat_ignored(tab, command.keys)
@@ -43,7 +43,7 @@ test "no command does any more when its key repeats" {
 
 test "no flying key does anything to a dialog that opens while it's down" {
   set_time_limit(120s)
-  tab = new_climb()
+  tab = play_game()
   for key in ["space", "up", "left", "right", "w", "a", "d"] {
     for button in ["Radio", "Camps", "Pause and help"] {
       tab.key_down(key)
@@ -55,7 +55,7 @@ test "no flying key does anything to a dialog that opens while it's down" {
 
 // A test can't turn Caps Lock on, which is the other way that the two could disagree.
 test "just the keys that start a pause end one" {
-  tab = new_climb()
+  tab = play_game()
   for keys in ["p", "ctrl+p", "alt+p", "shift+p"] {
     tab.press(keys)
     starts = tab.is_visible("Paused")

@@ -2,8 +2,8 @@
 import random { Rng }
 import test_tabs { BrowserTab, becomes_true, css, open_tab, wait }
 import ./helpers {
-  as_saved, checkpoint, choices, hold, is_asked, leave, logbook_at, open_with, readouts, resume_at,
-  retreat_to, save_elsewhere, save_key, stored_text,
+  as_saved, checkpoint, choices, hold, is_asked, leave, logbook_at, named_for, open_game, play_from,
+  play_game, readouts, retreat_to, save_elsewhere, save_key, stored_text,
 }
 import ./rules/climb { Climb }
 
@@ -16,20 +16,11 @@ fn fresh_offer() -> List<Text> {
   offer
 }
 
-// The craft is already on the summit's pad, so any hop ends this climb.
-fn nearly_finished() -> BrowserTab {
-  var logbook = logbook_at(checkpoint(:summit))
-  logbook.latest.camp = :pangboche
-  tab = open_with(logbook)
-  tab.click("Continue from Pangboche Crater")
-  tab
-}
-
 // One tab that's been left at Lycus Foothills, and another that has since saved the summit.
 fn forgotten_and_finished() -> (BrowserTab, BrowserTab) {
-  forgotten = resume_at(checkpoint(:foothills))
+  forgotten = play_from(checkpoint(:foothills))
   forgotten.hide()
-  finished = nearly_finished()
+  finished = play_from(named_for(:pangboche, checkpoint(:summit)))
   hold(finished, "up", 1s)
   forgotten.show()
   (forgotten, finished)
@@ -88,7 +79,7 @@ test "whatever three tabs do, each replaces only a save that it carried on from 
   set_time_limit(180s)
   var rng = random.new(each(1..=4))
   tabs = List.filled_by(3, _ => {
-    tab = resume_at(checkpoint(:foothills))
+    tab = play_from(checkpoint(:foothills))
     tab.resize(400, 400)
     tab.hide()
     tab
@@ -162,7 +153,7 @@ test "letting go of Space answers nothing, and Escape only puts the question off
 }
 
 test "a second tab that only continues the climb doesn't put the first out of date" {
-  tab = resume_at(checkpoint(:foothills))
+  tab = play_from(checkpoint(:foothills))
   other = open_tab("/")
   other.click("Continue from Lycus Foothills")
   before = stored_text(tab)
@@ -179,7 +170,7 @@ test "whichever climb is kept, its checkpoint gives the parts and the charge tha
     each(("Use the saved climb", "1,660 g", "40%"), ("Keep this one", "1,750 g", "75%"))
 
   // Both are in the shade, where the charge stays as it was saved.
-  tab = resume_at(checkpoint(:brink, [:radio], spent: 25_000, offset: -23.0))
+  tab = play_from(checkpoint(:brink, [:radio], spent: 25_000, offset: -23.0))
   save_elsewhere(tab, logbook_at(checkpoint(:brink, [:cage], spent: 60_000, offset: -23.0)))
   tab.press("r")
   tab.click(answer)
@@ -193,7 +184,7 @@ test "whichever climb is kept, its checkpoint gives the parts and the charge tha
 }
 
 test "the question holds a hop in the air, and keeping the climb carries on with it" {
-  tab = resume_at(checkpoint(:frost))
+  tab = play_from(checkpoint(:frost))
   save_elsewhere(tab, logbook_at(checkpoint(:lava)))
   hold(tab, "up", 2s)
   expect is_asked(tab) and readouts(tab)[0] == "10.20 mi"
@@ -203,7 +194,7 @@ test "the question holds a hop in the air, and keeping the climb carries on with
 }
 
 test "a tab that slept through a save asks all the same, and only replaces the climb that it named" {
-  tab = resume_at(checkpoint(:foothills))
+  tab = play_from(checkpoint(:foothills))
   save_elsewhere(tab, logbook_at(checkpoint(:lava)), is_heard: false)
   tab.press("r")
   expect choices(tab)[0] == "The saved climb Mountain 1, at Lava Falls"
@@ -216,7 +207,7 @@ test "a tab that slept through a save asks all the same, and only replaces the c
 }
 
 test "agreeing to start over doesn't give up a climb that's saved in the meantime" {
-  tab = open_with(logbook_at(checkpoint(:lava)))
+  tab = open_game(logbook_at(checkpoint(:lava)))
   tab.click("New climb")
   save_elsewhere(tab, logbook_at(checkpoint(:summit)))
   tab.click("Start over")
@@ -225,7 +216,7 @@ test "agreeing to start over doesn't give up a climb that's saved in the meantim
 }
 
 test "a lone tab isn't asked after its storage has been full, cleared or damaged" {
-  tab = resume_at(checkpoint(:foothills))
+  tab = play_from(checkpoint(:foothills))
   for is_full in [true, true, false, false] {
     before = stored_text(tab)
     tab.set_storage_full(is_full)
@@ -244,7 +235,7 @@ test "a lone tab isn't asked after its storage has been full, cleared or damaged
 }
 
 test "at the summit, choosing another finished climb changes the picture too" {
-  tab = nearly_finished()
+  tab = play_from(named_for(:pangboche, checkpoint(:summit)))
   save_elsewhere(tab, logbook_at(checkpoint(:summit, [:battery, :cage])))
   hold(tab, "up", 1s)
   tab.click("Use the saved climb")
@@ -259,7 +250,7 @@ test "at the summit, choosing another finished climb changes the picture too" {
 }
 
 test "after a wreck the question has the focus, and holding Enter down doesn't answer it" {
-  tab = resume_at(checkpoint(:foothills, [:gauge], offset: 11.0))
+  tab = play_from(checkpoint(:foothills, [:gauge], offset: 11.0))
   save_elsewhere(tab, logbook_at(checkpoint(:lava)))
   hold(tab, "up", 3s)
   wait(7s)
@@ -273,11 +264,8 @@ test "after a wreck the question has the focus, and holding Enter down doesn't a
 }
 
 test "lifting a finger from Spin doesn't answer or close the question" {
-  tab = test_tabs.open_blank_tab()
-  tab.add_touch_screen()
-  tab.visit("/?mountain=1")
-  tab.set_frame_rate(10)
-  tab.tap("Start the climb")
+  tab = play_game(is_phone: true)
+  tab.resize(1280, 800)
   save_elsewhere(tab, logbook_at(checkpoint(:lava)))
   tab.finger_down("Spin", 30.0, 30.0)
   wait(500ms)
@@ -287,10 +275,7 @@ test "lifting a finger from Spin doesn't answer or close the question" {
 }
 
 test "a checkpoint that the browser didn't get isn't announced as saved" {
-  var logbook = logbook_at(checkpoint(:scarp))
-  logbook.latest.camp = :foothills
-  tab = open_with(logbook)
-  tab.click("Continue from Lycus Foothills")
+  tab = play_from(named_for(:foothills, checkpoint(:scarp)))
   is_out_of_date = each(false, true)
   if is_out_of_date { save_elsewhere(tab, logbook_at(checkpoint(:lava))) }
   hold(tab, "up", 600ms)
@@ -299,7 +284,7 @@ test "a checkpoint that the browser didn't get isn't announced as saved" {
 }
 
 test "a tab whose last save found no room doesn't erase a climb that's been saved since" {
-  tab = resume_at(checkpoint(:foothills))
+  tab = play_from(checkpoint(:foothills))
   tab.set_storage_full(true)
   wait(200ms)
   tab.press("r")
@@ -312,7 +297,7 @@ test "a tab whose last save found no room doesn't erase a climb that's been save
 
 // A tab at Frost Line, whose next save finds another tab's at Lycus Foothills.
 fn overtaken() -> BrowserTab {
-  tab = resume_at(checkpoint(:frost))
+  tab = play_from(checkpoint(:frost))
   save_elsewhere(tab, logbook_at(checkpoint(:foothills)))
   tab
 }

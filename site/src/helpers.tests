@@ -1,19 +1,12 @@
-// Ways for page tests to begin partway up mountain 1.
+// What the tests share: made-up climbs, a way to open the game with them, and steps in the page.
 import json
-import test_tabs { BrowserTab, css, open_blank_tab, open_tab, wait }
+import test_tabs { BrowserTab, css, open_blank_tab, wait }
 import ./rules/book { Records }
 import ./rules/camp { Camp }
 import ./rules/climb { Checkpoint, Climb, Logbook }
 import ./rules/kit { Kit }
 import ./rules/mountain { Mountain, Seed }
 import ./rules/part { Part, removable_parts }
-
-pub fn new_climb() -> BrowserTab {
-  tab = open_tab("/?mountain=1")
-  tab.set_frame_rate(10)
-  tab.click("Start the climb")
-  tab
-}
 
 // A checkpoint that's `offset` from a camp's flag. The missing parts lie at base camp.
 pub fn checkpoint(
@@ -29,8 +22,24 @@ pub fn checkpoint(
   Checkpoint { camp, kit, x: mountain.flag(camp).x + offset, route_size: 0 }
 }
 
-pub fn logbook_at(take latest: Checkpoint) -> Logbook {
-  Logbook { seed: 1, earlier: [checkpoint(:base)], latest, route: [], ticks: 0, crashes: 0 }
+// Gives a checkpoint a lower camp's name. Its craft then starts on or beside the pad of a camp that
+// it hasn't reached, so a test can reach that one without flying a whole stage.
+pub fn named_for(camp: Camp, saved: Checkpoint) -> Checkpoint { Checkpoint { ..saved, camp } }
+
+// A checkpoint that was first reached at this time.
+pub fn reached(camp: Camp, seconds: F64, missing: [Part] = []) -> Checkpoint {
+  Checkpoint { ..checkpoint(camp, missing), arrival_ticks: ticks_in(seconds) }
+}
+
+// A climb of mountain 1, whose only other checkpoint is at base camp.
+pub fn logbook_at(take latest: Checkpoint, seconds: F64 = 0.0) -> Logbook {
+  ticks = ticks_in(seconds)
+  Logbook { seed: 1, earlier: [checkpoint(:base)], latest, route: [], ticks, crashes: 0 }
+}
+
+pub fn by_way_of(take climb: Logbook, stop: Checkpoint) -> Logbook {
+  climb.earlier.push(stop)
+  climb
 }
 
 table kept_for(grams: Int) -> List<Part> {
@@ -55,12 +64,21 @@ pub fn finished(seed: Seed, grams: Int, seconds: F64, crashes: Size = 0) -> Logb
   Logbook { ..logbook, ticks, crashes }
 }
 
+// A `finished` climb that still has its `last_hop` to make, which brings the clock to about its
+// time.
+pub fn nearly(climb: Logbook) -> Logbook {
+  Logbook { ..climb, latest: named_for(:pangboche, climb.latest), ticks: climb.ticks - 24 }
+}
+
 // The same climb, as the game saved it before there was a summit book.
 pub fn without_clocks(take logbook: Logbook) -> Logbook {
   for edit saved in logbook.earlier { saved.arrival_ticks = none }
   logbook.latest.arrival_ticks = none
   logbook
 }
+
+// A mountain's records, when one climb holds both.
+pub fn held_by(climb: Logbook) -> Records { Records { heaviest: climb, fastest: climb } }
 
 pub fn ticks_in(seconds: F64) -> Size { (seconds * 120.0).round().to_int() else panic("no time") }
 
@@ -76,45 +94,56 @@ pub fn save_elsewhere(tab: BrowserTab, logbook: Logbook, is_heard: Bool = true) 
   tab.store(:local, save_key, as_saved(logbook), is_heard: is_heard)
 }
 
-// Opens the title screen in a browser that has this logbook saved.
-pub fn open_with(logbook: Logbook) -> BrowserTab {
-  tab = open_blank_tab()
-  save_elsewhere(tab, logbook)
-  tab.visit("/")
-  tab.set_frame_rate(10)
-  tab
-}
-
-pub fn resume_at(take latest: Checkpoint) -> BrowserTab {
-  tab = open_with(logbook_at(latest))
-  tab.click(css(".title-screen > button"))
-  tab
-}
-
-// Continues this climb on a touch screen that's 360 by 640.
-pub fn on_phone(logbook: Logbook) -> BrowserTab {
-  tab = blank_tab()
-  tab.add_touch_screen()
-  tab.resize(360, 640)
-  save_elsewhere(tab, logbook)
-  tab.visit("/")
-  tab.tap(css(".title-screen > button"))
-  tab
-}
-
 // Stands in for another tab that enters these climbs in the summit book.
 pub fn put_in_book(tab: BrowserTab, heaviest: Logbook, fastest: Logbook, is_heard: Bool = true) {
   key = book_key(heaviest.seed)
   tab.store(:local, key, Records { heaviest, fastest }.text(), is_heard: is_heard)
 }
 
-// This is `finished`, but still one short hop from its end, which brings the clock to about its
-// time.
-pub fn nearly(take logbook: Logbook) -> Logbook {
-  logbook.latest.camp = :pangboche
-  logbook.ticks -= 24
-  logbook
+// The phone is a touch screen that's 360 by 640, and any other window is 1280 by 800.
+pub fn blank_tab(is_phone: Bool = false) -> BrowserTab {
+  tab = open_blank_tab()
+  tab.set_frame_rate(10)
+  if is_phone {
+    tab.add_touch_screen()
+    tab.resize(360, 640)
+  }
+
+  tab
 }
+
+// Opens the title screen, once the browser has been given any climb and records. With no climb, it
+// suggests mountain 1.
+pub fn open_game(
+  saved: Logbook? = none,
+  records: Records? = none,
+  is_phone: Bool = false,
+) -> BrowserTab {
+  tab = blank_tab(is_phone)
+  if saved is some(climb) { save_elsewhere(tab, climb) }
+  if records is some(best) { put_in_book(tab, best.heaviest, best.fastest) }
+  tab.visit(if saved is none { "/?mountain=1" } else { "/" })
+  tab
+}
+
+// Opens the game and continues that climb, or else starts one.
+pub fn play_game(
+  saved: Logbook? = none,
+  records: Records? = none,
+  is_phone: Bool = false,
+) -> BrowserTab {
+  tab = open_game(saved, records, is_phone)
+  button: Text = match saved?.latest.camp {
+    none => "Start the climb"
+    some(:summit) => "See your summit picture"
+    some(camp) => "Continue from {camp.label}"
+  }
+
+  if is_phone { tab.tap(button) } else { tab.click(button) }
+  tab
+}
+
+pub fn play_from(latest: Checkpoint) -> BrowserTab { play_game(logbook_at(latest)) }
 
 // The craft of a `nearly` finished climb is already on the summit's pad, so any hop ends it.
 pub fn last_hop(tab: BrowserTab) {
@@ -128,12 +157,6 @@ pub fn finish(tab: BrowserTab, logbook: Logbook) {
   tab.visit("/")
   tab.click("Continue from Pangboche Crater")
   last_hop(tab)
-}
-
-pub fn blank_tab() -> BrowserTab {
-  tab = open_blank_tab()
-  tab.set_frame_rate(10)
-  tab
 }
 
 pub fn is_asked(tab: BrowserTab) -> Bool { tab.is_visible("Which climb do you want to keep?") }

@@ -80,9 +80,7 @@ test "however the page is left, nothing is held on return, and it's paused just 
     (Camp.scarp, Control.left, Hand.letters, false),
     (Camp.frost, Control.left, Hand.fingers, false),
   ] {
-    tab = blank_tab()
-    tab.add_touch_screen()
-    tab.resize(360, 640)
+    tab = blank_tab(is_phone: true)
     tab.visit("/?elsewhere")
     save_elsewhere(tab, logbook_at(checkpoint(camp)))
     tab.visit("/")

@@ -3,8 +3,8 @@ import json { Json }
 import random { Rng }
 import test_tabs { BrowserTab, css, wait }
 import ./helpers {
-  as_saved, blank_tab, checkpoint, choices, finished, hold, is_asked, last_hop, logbook_at, nearly,
-  on_phone, open_with, readouts, resume_at, retreat_to, save_key, stored_text,
+  as_saved, blank_tab, checkpoint, choices, finished, hold, is_asked, last_hop, logbook_at,
+  named_for, nearly, play_from, play_game, readouts, retreat_to, save_key, stored_text,
 }
 import ./rules/camp { Camp }
 import ./rules/climb { Checkpoint, Climb, Logbook }
@@ -16,9 +16,6 @@ fn notices(tab: BrowserTab) -> List<Text> { tab.texts(css(".toast > span")) }
 fn warning(camp: Str) -> Text {
   "Your checkpoint at {camp} isn't saved. This browser's storage is full or blocked."
 }
-
-// A checkpoint that lies on a higher camp's pad, so that leaving the ground reaches that camp.
-fn on_pad_of(pad: Camp, camp: Camp) -> Checkpoint { Checkpoint { ..checkpoint(pad), camp } }
 
 fn leave_ground(tab: BrowserTab) {
   hold(tab, "up", 600ms)
@@ -39,8 +36,13 @@ fn reach_controls(tab: BrowserTab) {
 
 test "with full storage each new camp warns, until there's room and one is saved" {
   set_time_limit(120s)
-  earlier: List<Checkpoint> = [on_pad_of(:clouds, :base), on_pad_of(:lava, :foothills)]
-  tab = on_phone(Logbook { ..logbook_at(on_pad_of(:brink, :scarp)), earlier })
+  earlier: List<Checkpoint> = [
+    named_for(:base, checkpoint(:clouds)), named_for(:foothills, checkpoint(:lava)),
+  ]
+  tab = play_game(
+    Logbook { ..logbook_at(named_for(:scarp, checkpoint(:brink))), earlier },
+    is_phone: true,
+  )
   tab.set_storage_full(true)
   leave_ground(tab)
   expect notices(tab) == [warning("The Brink")]
@@ -66,14 +68,14 @@ test "with full storage each new camp warns, until there's room and one is saved
 }
 
 test "a checkpoint's notice doesn't cover Pause" {
-  tab = on_phone(logbook_at(on_pad_of(:brink, :scarp)))
+  tab = play_game(logbook_at(named_for(:scarp, checkpoint(:brink))), is_phone: true)
   leave_ground(tab)
   expect notices(tab) == ["Checkpoint saved at The Brink"]
   reach_controls(tab)
 }
 
 test "after a failed save and another tab's save, the next camp asks which climb to keep" {
-  tab = resume_at(on_pad_of(:brink, :scarp))
+  tab = play_from(named_for(:scarp, checkpoint(:brink)))
   tab.set_storage_full(true)
   wait(200ms)
   tab.press("r")
@@ -110,8 +112,7 @@ test "with nothing ever stored, the first camp warns again, and the tab still ha
 }
 
 test "a lone tab whose summit wasn't saved is warned, and can start over without a second question" {
-  tab = open_with(nearly(finished(1, 980, 379.4)))
-  tab.click("Continue from Pangboche Crater")
+  tab = play_game(nearly(finished(1, 980, 379.4)))
   tab.set_storage_full(true)
   last_hop(tab)
   expect notices(tab) == [warning("The Summit")]
@@ -156,9 +157,8 @@ fn answer(tab: BrowserTab, edit browser: Browser, edit rng: Rng) {
 test "whatever happens to the storage, each new camp is saved, warned of or asked about" {
   set_time_limit(180s)
   var rng = random.new(each(1..=4)), browser = Browser {}
-  earlier = List.filled_by(8, i => on_pad_of(Camp.all[i + 1], Camp.all[i]))
-  tab = open_with(Logbook { ..logbook_at(checkpoint(:karzok)), earlier })
-  tab.click("Continue from Karzok Crater")
+  earlier = List.filled_by(8, i => named_for(Camp.all[i], checkpoint(Camp.all[i + 1])))
+  tab = play_game(Logbook { ..logbook_at(checkpoint(:karzok)), earlier })
   for index in reverse 0..8 {
     disturb(tab, edit browser, edit rng)
     tab.press("c")
@@ -190,7 +190,7 @@ const windows = [
 
 test "every notice at once is clear of the flying buttons and the toolbar, in any window" {
   set_time_limit(120s)
-  tab = on_phone(logbook_at(on_pad_of(:pangboche, :karzok)))
+  tab = play_game(logbook_at(named_for(:karzok, checkpoint(:pangboche))), is_phone: true)
   leave_ground(tab)
   tab.set_storage_full(true)
   tab.press("r")

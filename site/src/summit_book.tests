@@ -1,7 +1,7 @@
 import random
 import test_tabs { BrowserTab, css }
 import ./helpers {
-  as_saved, blank_tab, book_key, finish, finished, last_hop, listed, nearly, open_with,
+  as_saved, blank_tab, book_key, finish, finished, last_hop, listed, nearly, open_game, play_game,
   records_shown, save_elsewhere, save_key, stored_text, without_clocks,
 }
 
@@ -14,7 +14,7 @@ const both_new: List<Text> = [
 
 test "a finished climb from before the book is entered as the page opens, and left as it was" {
   climb = without_clocks(finished(1, 980, 379.0))
-  tab = open_with(climb)
+  tab = open_game(climb)
   expect tab.stored(:local, book_key(1)) is not none and stored_text(tab) == as_saved(climb)
   tab.click("See your summit picture")
   expect records_shown(tab) == both_new
@@ -34,7 +34,7 @@ test "if there's no room for it then, it's entered the next time" {
 }
 
 test "an old climb that isn't finished isn't entered" {
-  tab = open_with(nearly(without_clocks(finished(1, 980, 379.0))))
+  tab = open_game(nearly(without_clocks(finished(1, 980, 379.0))))
   expect tab.stored_keys(:local) == [save_key]
 }
 
@@ -59,9 +59,8 @@ test "whichever order four open tabs finish in, the book has the best of their c
   for (seed, grams, seconds) in [
     (42, 980, 379.4), (42, 870, 308.4), (7, 980, 400.4), (42, 1050, 580.4),
   ] {
-    tab = open_with(nearly(finished(seed, grams, seconds)))
+    tab = play_game(nearly(finished(seed, grams, seconds)))
     tab.resize(400, 400)
-    tab.click("Continue from Pangboche Crater")
     tab.hide()
     tabs.push(tab)
   }
@@ -77,8 +76,7 @@ test "whichever order four open tabs finish in, the book has the best of their c
     tab.hide()
   }
 
-  fresh = blank_tab()
-  fresh.visit("/")
+  fresh = open_game()
   fresh.click("Summit book")
   expect listed(fresh) == [7, 42]
   expect fresh.texts(css(".book .record")).map(text => text.replace(" · 0 crashes", ""))

@@ -1,8 +1,8 @@
-import test_tabs { BrowserTab, becomes_true, css, open_tab, role }
+import test_tabs { BrowserTab, becomes_true, css, role }
 import ../helpers {
-  blank_tab, book_key, checkpoint, finish, finished, hold, is_asked, last_hop, listed, logbook_at,
-  nearly, open_with, put_in_book, readouts, records_shown, retreat_to, save_elsewhere, stored_text,
-  without_clocks,
+  blank_tab, book_key, checkpoint, finish, finished, held_by, hold, is_asked, last_hop, listed,
+  logbook_at, nearly, open_game, play_game, put_in_book, readouts, records_shown, retreat_to,
+  save_elsewhere, stored_text, without_clocks,
 }
 import ../rules/climb { Logbook, Waypoint }
 
@@ -26,7 +26,7 @@ fn with_route(take logbook: Logbook) -> Logbook {
 }
 
 test "an empty book says how to fill it" {
-  tab = open_tab("/")
+  tab = open_game()
   tab.click("Summit book")
   expect listed(tab) == [] and tab.has_text(css(".book"), "Reach a summit")
   tab.press("escape")
@@ -57,8 +57,7 @@ test "both records keep the very picture that the summit showed, after going bac
 
 test "an out-of-date tab's climb is entered, and looking at it leaves the saved climb alone" {
   set_time_limit(120s)
-  tab = open_with(nearly(finished(42, 980, 379.4)))
-  tab.click("Continue from Pangboche Crater")
+  tab = play_game(nearly(finished(42, 980, 379.4)))
   tab.hide()
   other = blank_tab()
   finish(other, finished(7, 870, 308.4))
@@ -70,8 +69,7 @@ test "an out-of-date tab's climb is entered, and looking at it leaves the saved 
   expect records_shown(tab)[0] == "Heaviest 980 g · 6:19 · 0 crashes New record"
   tab.close()
 
-  fresh = blank_tab()
-  fresh.visit("/")
+  fresh = open_game()
   fresh.click("See your summit picture")
   before = download(fresh, "section.summit")
   fresh.click("Summit book")
@@ -87,7 +85,7 @@ test "an out-of-date tab's climb is entered, and looking at it leaves the saved 
 }
 
 test "mountains are listed by number, and damage costs only the damaged record" {
-  tab = open_with(nearly(finished(5, 980, 379.4)))
+  tab = open_game(nearly(finished(5, 980, 379.4)))
   for seed in [100, 9, 42, 8] {
     put_in_book(
       tab,
@@ -188,11 +186,8 @@ test "Climb it starts that mountain afresh, and asks just when a new climb would
 
 test "changing the book doesn't put another tab out of date" {
   set_time_limit(120s)
-  tab = open_with(logbook_at(checkpoint(:lava)))
-  put_in_book(tab, finished(1, 980, 379.0), finished(1, 980, 379.0))
-  tab.click("Continue from Lava Falls")
-  other = blank_tab()
-  other.visit("/")
+  tab = play_game(logbook_at(checkpoint(:lava)), held_by(finished(1, 980, 379.0)))
+  other = open_game()
   other.click("Summit book")
   forget(other, 1)
   expect listed(other) == []
@@ -201,7 +196,7 @@ test "changing the book doesn't put another tab out of date" {
 }
 
 test "by keyboard, a held Enter agrees to nothing, and the book keeps the keys after Forget" {
-  tab = open_with(nearly(finished(7, 870, 300.0)))
+  tab = open_game(nearly(finished(7, 870, 300.0)))
   put_in_book(tab, finished(42, 980, 379.0), finished(42, 980, 379.0))
   for button in ["Summit book", "Climb it: mountain 42", "Forget mountain 42"] {
     tab.focus(button)

@@ -1,7 +1,7 @@
 import test_tabs { BrowserTab, becomes_true, css, wait }
 import ../helpers {
-  blank_tab, book_key, checkpoint, finish, finished, hold, leave, logbook_at, new_climb, on_phone,
-  open_with, put_in_book, readouts, resume_at, retreat_to, stored_text,
+  blank_tab, book_key, checkpoint, finish, finished, hold, leave, logbook_at, named_for, play_from,
+  play_game, put_in_book, readouts, retreat_to, stored_text,
 }
 import ../rules/camp { Camp }
 import ../rules/climb { Logbook }
@@ -10,7 +10,7 @@ import ../rules/part { Part }
 with test_tabs
 
 test "the checkpoint gives back a part and the charge that went with it" {
-  tab = resume_at(checkpoint(:brink, [:radio], spent: 25_000, offset: -23.0))
+  tab = play_from(checkpoint(:brink, [:radio], spent: 25_000, offset: -23.0))
   leave(tab, "Spare battery")
   expect readouts(tab)[3..] == ["1,540 g", "60%"]
   tab.press("r")
@@ -22,8 +22,7 @@ test "with several camps behind it, R goes to the latest and each button goes to
   var logbook = logbook_at(checkpoint(:lava, [:cage, :radio, :camera], spent: 30_000))
   logbook.earlier.push(checkpoint(:foothills, [:cage], spent: 10_000))
   logbook.earlier.push(checkpoint(:brink, [:cage, :radio], spent: 20_000))
-  tab = open_with(logbook)
-  tab.click("Continue from Lava Falls")
+  tab = play_game(logbook)
   leave(tab, "Spare battery")
   tab.press("r")
   expect readouts(tab) == ["5.50 mi", "45%", "1,625 g", "1,540 g", "70%"]
@@ -33,7 +32,7 @@ test "with several camps behind it, R goes to the latest and each button goes to
 }
 
 test "a reload after a wreck between camps gives the last checkpoint, and still counts the crash" {
-  tab = resume_at(checkpoint(:foothills, [:gauge], offset: 11.0))
+  tab = play_from(checkpoint(:foothills, [:gauge], offset: 11.0))
   hold(tab, "up", 3s)
   wait(7s)
   expect tab.has_text(css(".tip-place"), "Wrecked.")
@@ -44,7 +43,7 @@ test "a reload after a wreck between camps gives the last checkpoint, and still 
 }
 
 test "what's left at a camp is saved by the takeoff, even across a reload" {
-  tab = resume_at(checkpoint(:foothills))
+  tab = play_from(checkpoint(:foothills))
   tab.press("3")
   tab.press("enter")
   hold(tab, "space", 600ms)
@@ -54,10 +53,7 @@ test "what's left at a camp is saved by the takeoff, even across a reload" {
 }
 
 test "landing on the next camp saves a checkpoint" {
-  var logbook = logbook_at(checkpoint(:scarp, offset: 8.0))
-  logbook.latest.camp = :foothills
-  tab = open_with(logbook)
-  tab.click("Continue from Lycus Foothills")
+  tab = play_from(named_for(:foothills, checkpoint(:scarp, offset: 8.0)))
   tab.key_down("left")
   hold(tab, "up", 1s)
   tab.key_up("left")
@@ -70,10 +66,7 @@ test "landing on the next camp saves a checkpoint" {
 // This hop only just clears the cliff, and ends with the craft's middle out over the drop.
 test "so does landing on the very edge of its pad" {
   missing = [Part.solar_wing, :cage, :battery, :radio, :camera, :gauge]
-  var logbook = logbook_at(checkpoint(:pangboche, missing, offset: -14.0))
-  logbook.latest.camp = :karzok
-  tab = open_with(logbook)
-  tab.click("Continue from Karzok Crater")
+  tab = play_from(named_for(:karzok, checkpoint(:pangboche, missing, offset: -14.0)))
   tab.key_down("up")
   wait(500ms)
   hold(tab, "right", 500ms)
@@ -85,7 +78,7 @@ test "so does landing on the very edge of its pad" {
 }
 
 test "the camps are listed with what they saved, and going back forgets the higher ones" {
-  tab = resume_at(checkpoint(:lava, [:cage, :camera], spent: 45_500))
+  tab = play_from(checkpoint(:lava, [:cage, :camera], spent: 45_500))
   tab.press("c")
   expect tab.texts(css(".camps li div"))
     == ["Base Camp 0.0 mi · 1,800 g · 100% charge", "Lava Falls 5.5 mi · 1,590 g · 54% charge"]
@@ -98,7 +91,7 @@ test "the camps are listed with what they saved, and going back forgets the high
 }
 
 test "a pause holds the craft in the air, and lets go of the keys" {
-  tab = new_climb()
+  tab = play_game()
   tab.key_down("up")
   wait(1500ms)
   tab.press("p")
@@ -112,7 +105,7 @@ test "a pause holds the craft in the air, and lets go of the keys" {
 }
 
 test "a pause while the spring is being wound doesn't set off a hop" {
-  tab = resume_at(checkpoint(:frost))
+  tab = play_from(checkpoint(:frost))
   tab.key_down("up")
   wait(500ms)
   tab.press("p")
@@ -124,14 +117,14 @@ test "a pause while the spring is being wound doesn't set off a hop" {
 }
 
 test "Space flies the craft without pressing the button that was last clicked" {
-  tab = new_climb()
+  tab = play_game()
   tab.click("Last checkpoint")
   hold(tab, "space", 1s)
   expect readouts(tab)[0] != "0.00 mi"
 }
 
 test "leaving the tab in flight pauses the game" {
-  tab = new_climb()
+  tab = play_game()
   tab.key_down("up")
   wait(1s)
   tab.hide()
@@ -151,7 +144,7 @@ fn eight_camps() -> Logbook {
 }
 
 test "on a phone, two taps on Camps forget no camp" {
-  tab = on_phone(eight_camps())
+  tab = play_game(eight_camps(), is_phone: true)
   button = tab.bounding_box("Camps")
   tab.tap("Camps")
   wait(600ms)
@@ -170,7 +163,7 @@ fn question(tab: BrowserTab) -> List<Text> { tab.texts(css(".confirm :is(h2, p)"
 
 test "each earlier camp asks, with how many would be lost, and refusing changes nothing" {
   set_time_limit(120s)
-  tab = on_phone(eight_camps())
+  tab = play_game(eight_camps(), is_phone: true)
   saved = stored_text(tab)
   tab.tap("Camps")
   for (camp, lost) in [
@@ -194,7 +187,7 @@ test "each earlier camp asks, with how many would be lost, and refusing changes 
 }
 
 test "a second tap on any Go back can't agree, however the list is scrolled" {
-  tab = on_phone(eight_camps())
+  tab = play_game(eight_camps(), is_phone: true)
   tab.tap("Camps")
   tab.tap("Go back to Cloud Deck")
   for (width, height) in [(320, 568), (360, 640), (844, 390), (1280, 800)] {
@@ -205,7 +198,7 @@ test "a second tap on any Go back can't agree, however the list is scrolled" {
 }
 
 test "the latest camp doesn't ask, and nor does R" {
-  tab = on_phone(eight_camps())
+  tab = play_game(eight_camps(), is_phone: true)
   leave(tab, "Camera")
   if each(true, false) {
     tab.press("r")

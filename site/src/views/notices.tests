@@ -1,12 +1,12 @@
 import test_tabs { BrowserTab, css, wait }
-import ../helpers { checkpoint, hold, leave, new_climb, readouts, resume_at }
+import ../helpers { checkpoint, hold, leave, play_from, play_game, readouts }
 
 with test_tabs
 
 fn tips(tab: BrowserTab) -> List<Text> { tab.texts(css(".tip p")) }
 
 test "a hard landing wrecks the craft, and Enter goes back to camp" {
-  tab = new_climb()
+  tab = play_game()
   expect tips(tab) == ["Hold ↑ to spin up, and tilt with ← →. The next camp is uphill."]
   leave(tab, "Height gauge")
   hold(tab, "up", 3s)
@@ -20,7 +20,7 @@ test "a hard landing wrecks the craft, and Enter goes back to camp" {
 const too_heavy = "Probably too heavy to reach Lava Falls. Leave a part behind."
 
 test "a craft that's too heavy is told so, until it's down to the limit" {
-  tab = resume_at(checkpoint(:brink))
+  tab = play_from(checkpoint(:brink))
   expect tab.texts(css(".limit")) == ["Weigh 1,730 g or less for Lava Falls."]
   expect tips(tab) == [too_heavy]
   leave(tab, "Camera")
@@ -28,7 +28,7 @@ test "a craft that's too heavy is told so, until it's down to the limit" {
 }
 
 test "the limit and the warning both go with the radio, and come back with it" {
-  tab = resume_at(checkpoint(:brink))
+  tab = play_from(checkpoint(:brink))
   leave(tab, "Radio")
   expect tab.texts(css(".radio")) == ["No signal"]
   expect readouts(tab)[3] == "1,750 g" and tips(tab) == []
@@ -38,31 +38,31 @@ test "the limit and the warning both go with the radio, and come back with it" {
 }
 
 test "the limit is for the batteries that the craft has now" {
-  tab = resume_at(checkpoint(:brink))
+  tab = play_from(checkpoint(:brink))
   leave(tab, "Spare battery")
   expect tab.texts(css(".limit")) == ["Weigh 1,710 g or less for Lava Falls."]
 }
 
 test "the first hops come with a lesson" {
-  tab = resume_at(checkpoint(:lava, [:battery, :solar_wing]))
+  tab = play_from(checkpoint(:lava, [:battery, :solar_wing]))
   expect tips(tab)
     == ["Hold ↑ to wind the spring, and keep holding to stretch the hop. Lean with →."]
 }
 
 test "a craft in the shade is told that it won't charge there" {
-  tab = resume_at(checkpoint(:brink, [:battery], spent: 50_000, offset: -23.0))
+  tab = play_from(checkpoint(:brink, [:battery], spent: 50_000, offset: -23.0))
   expect tips(tab)
     == ["Nothing charges in the shade. The sun is where the ground's edge is bright."]
 }
 
 test "a flat battery in the shade is a dead end, with a way out" {
-  tab = resume_at(checkpoint(:brink, [:battery], spent: 59_000, offset: -23.0))
+  tab = play_from(checkpoint(:brink, [:battery], spent: 59_000, offset: -23.0))
   expect tips(tab) == ["Stranded. The charge has run out, and the sun doesn't reach here."]
   expect tab.is_visible("Back to The Brink")
 }
 
 test "a craft that's low on charge is told to rest, until it has" {
-  tab = resume_at(checkpoint(:foothills, [:battery, :solar_wing], spent: 55_000))
+  tab = play_from(checkpoint(:foothills, [:battery, :solar_wing], spent: 55_000))
   expect tips(tab) == ["Low on charge. Rest here in the sun for a moment."]
   wait(3s)
   expect tips(tab) == []

@@ -1,20 +1,11 @@
-import test_tabs { BrowserTab, css, open_blank_tab, wait }
-import ../helpers { readouts }
+import test_tabs { css, wait }
+import ../helpers { play_game, readouts }
 
 with test_tabs
 
-fn phone(width: Int, height: Int) -> BrowserTab {
-  tab = open_blank_tab()
-  tab.add_touch_screen()
-  tab.resize(width, height)
-  tab.visit("/?mountain=1")
-  tab.set_frame_rate(10)
-  tab.tap("Start the climb")
-  tab
-}
-
 test "two fingers fly the craft, and an interrupted touch lets go of both" {
-  tab = phone(390, 800)
+  tab = play_game(is_phone: true)
+  tab.resize(390, 800)
   tab.finger_down("Spin", 30.0, 30.0)
   tab.finger_down("Tilt left", 30.0, 30.0, finger: 2)
   wait(1500ms)
@@ -26,7 +17,8 @@ test "two fingers fly the craft, and an interrupted touch lets go of both" {
 
 test "nothing overlaps or runs off the screen, on a phone either way up or on a tablet" {
   for (width, height) in [(360, 640), (844, 390), (820, 1180)] {
-    tab = phone(width, height)
+    tab = play_game(is_phone: true)
+    tab.resize(width, height)
     boxes = tab.bounding_boxes(css(".hud .glass"))
     for index, box in boxes {
       expect box.x >= 0.0 and box.x + box.width <= F64(width) and box.y + box.height <= F64(height)

@@ -1,31 +1,25 @@
-import test_tabs { BrowserTab, css, open_tab, role, wait }
+import test_tabs { BrowserTab, css, role, wait }
 import ../helpers {
-  blank_tab, checkpoint, finished, hold, last_hop, leave, logbook_at, nearly, open_with,
-  put_in_book, records_shown, save_elsewhere, ticks_in,
+  by_way_of, checkpoint, finished, held_by, hold, last_hop, leave, logbook_at, named_for, nearly,
+  open_game, play_game, reached, records_shown, ticks_in,
 }
+import ../rules/book { Records }
 import ../rules/camp { Camp }
-import ../rules/climb { Checkpoint, Logbook }
-import ../rules/part { Part }
+import ../rules/climb { Checkpoint }
 
 with test_tabs
 
 fn line(tab: BrowserTab) -> Text { tab.texts(role(:timer)).join("|") }
 
-fn continued(camp: Camp, seconds: F64, missing: [Part] = []) -> BrowserTab {
-  tab = open_with(Logbook { ..logbook_at(checkpoint(camp, missing)), ticks: ticks_in(seconds) })
-  tab.click("Continue from {camp.label}")
-  tab
-}
-
 test "the title screen has no line, and a new climb starts at 0:00" {
-  tab = open_tab("/?mountain=1")
+  tab = open_game()
   expect line(tab) == ""
   tab.click("Start the climb")
   expect line(tab) == "0:00 · Lycus Foothills is 0.90 mi up"
 }
 
 test "the time goes on by whole seconds" {
-  tab = continued(:scarp, 134.9)
+  tab = play_game(logbook_at(checkpoint(:scarp), seconds: 134.9))
   expect line(tab) == "2:14 · The Brink is 1.60 mi up"
   wait(250ms)
   expect line(tab) == "2:15 · The Brink is 1.60 mi up"
@@ -34,7 +28,7 @@ test "the time goes on by whole seconds" {
 // Flying straight up, the feet are at 1.0060, 1.2921 and 1.6837 miles at these times. The gauge is
 // no yardstick, since it rounds to a whole foot first.
 test "the distance keeps up with the craft in the air" {
-  tab = continued(:foothills, 0.0)
+  tab = play_game(logbook_at(checkpoint(:foothills), seconds: 0.0))
   tab.key_down("up")
   for (time, miles) in [("0:01", "1.09"), ("0:02", "0.81"), ("0:03", "0.42")] {
     wait(1200ms)
@@ -44,7 +38,7 @@ test "the distance keeps up with the craft in the air" {
 
 test "the clock stands still for a pause and a wreck, and R doesn't turn it back" {
   set_time_limit(120s)
-  tab = continued(:scarp, 134.0)
+  tab = play_game(logbook_at(checkpoint(:scarp), seconds: 134.0))
   tab.press("p")
   tab.set_frame_rate(2)
   wait(1m)
@@ -64,7 +58,7 @@ test "the clock stands still for a pause and a wreck, and R doesn't turn it back
 
 test "a reload goes on from the last save" {
   set_time_limit(120s)
-  tab = continued(:brink, 3665.0)
+  tab = play_game(logbook_at(checkpoint(:brink), seconds: 3665.0))
   expect line(tab) == "61:05 · Lava Falls is 1.80 mi up"
   wait(30_300ms)
   expect line(tab) == "61:35 · Lava Falls is 1.80 mi up"
@@ -74,8 +68,7 @@ test "a reload goes on from the last save" {
 }
 
 test "the summit has no line, and its picture and records have the time that was last shown" {
-  tab = open_with(nearly(finished(1, 870, 308.3)))
-  tab.click("Continue from Pangboche Crater")
+  tab = play_game(nearly(finished(1, 870, 308.3)))
   expect line(tab) == "5:08 · The Summit is next"
   last_hop(tab)
   expect line(tab) == "" and tab.has_text(css(".story"), "to the top in 5:08,")
@@ -83,7 +76,7 @@ test "the summit has no line, and its picture and records have the time that was
 }
 
 test "the distance stays without the radio, goes with the gauge, and comes back with it" {
-  tab = continued(:scarp, 134.0)
+  tab = play_game(logbook_at(checkpoint(:scarp), seconds: 134.0))
   leave(tab, "Radio")
   expect line(tab) == "2:14 · The Brink is 1.60 mi up"
   tab.click("Height gauge")
@@ -95,14 +88,14 @@ test "the distance stays without the radio, goes with the gauge, and comes back 
 }
 
 test "a screen reader isn't told of each change" {
-  tab = continued(:scarp, 0.0)
+  tab = play_game(logbook_at(checkpoint(:scarp), seconds: 0.0))
   expect tab.attribute(role(:timer), "aria-live") == "off"
   expect tab.count(css(":is([aria-live], [role=status], [role=alert]) .progress-line")) == 0
 }
 
 test "nothing moves as the digits change, even at ten minutes" {
   (width, height) = each((1280, 800), (360, 640))
-  tab = continued(:foothills, 599.0)
+  tab = play_game(logbook_at(checkpoint(:foothills), seconds: 599.0))
   tab.resize(width, height)
   parts = css(".progress-line, .progress-line > *")
   before = tab.bounding_boxes(parts)
@@ -116,18 +109,9 @@ test "nothing moves as the digits change, even at ten minutes" {
   expect line(tab).starts_with("10:0") and not line(tab).contains("1.20")
 }
 
-fn racing_on_phone(latest: Checkpoint, seconds: F64) -> BrowserTab {
-  tab = blank_tab()
-  tab.add_touch_screen()
-  var record = finished(1, 870, 308.0)
-  record.earlier.push(Checkpoint { ..latest, arrival_ticks: ticks_in(20.0) })
-  put_in_book(tab, record, record)
-  ticks = ticks_in(seconds)
-  climb = Logbook { ..logbook_at(Checkpoint { ..latest, arrival_ticks: ticks }), ticks }
-  save_elsewhere(tab, climb)
-  tab.visit("/")
-  tab.tap("Continue from {latest.camp.label}")
-  tab
+// Records that passed this checkpoint after 20 seconds.
+fn records_through(stop: Checkpoint) -> Records {
+  held_by(by_way_of(finished(1, 870, 308.0), Checkpoint { ..stop, arrival_ticks: ticks_in(20.0) }))
 }
 
 const phones = [(320, 568), (375, 553), (360, 640), (390, 844), (568, 320), (667, 375), (844, 390)]
@@ -154,7 +138,8 @@ test "on a phone, the line and the race can both be read, even with the longest 
     (Camp.foothills, 25.0, "Under the Scarp is 1.20 mi up"),
     (Camp.karzok, 60_000.0, "Pangboche Crater is 1.00 mi up"),
   )
-  tab = racing_on_phone(checkpoint(camp), seconds)
+  latest = reached(camp, seconds)
+  tab = play_game(logbook_at(latest, seconds), records_through(latest), is_phone: true)
   for (width, height) in phones {
     tab.resize(width, height)
     expect line(tab).ends_with(words)
@@ -164,9 +149,8 @@ test "on a phone, the line and the race can both be read, even with the longest 
 
 test "on a phone, a checkpoint's notice covers neither the line nor the toolbar's first row" {
   set_time_limit(120s)
-
-  // This checkpoint for Under the Scarp is on The Brink's pad, so taking off saves a new one.
-  tab = racing_on_phone(Checkpoint { ..checkpoint(:brink), camp: :scarp }, 60.0)
+  latest = named_for(:scarp, reached(:brink, 60.0))
+  tab = play_game(logbook_at(latest, seconds: 60.0), records_through(latest), is_phone: true)
   hold(tab, "up", 1s)
   wait(1s)
   for (width, height) in phones {

@@ -1,26 +1,16 @@
 // What the page shows on a mountain that has records.
 import test_tabs { BrowserTab, css, wait }
 import ../helpers {
-  blank_tab, book_key, checkpoint, finished, hold, leave, logbook_at, put_in_book, readouts,
-  retreat_to, save_elsewhere, stored_text, ticks_in, without_clocks,
+  book_key, by_way_of, checkpoint, finished, held_by, hold, leave, logbook_at, named_for, play_game,
+  put_in_book, reached, readouts, retreat_to, stored_text, without_clocks,
 }
-import ../rules/camp { Camp }
-import ../rules/climb { Checkpoint, Logbook, Waypoint }
+import ../rules/book { Records }
+import ../rules/climb { Logbook, Waypoint }
 import ../rules/mountain { Mountain }
-import ../rules/part { Part }
 
 with test_tabs
 
 fn lines(tab: BrowserTab) -> List<Text> { tab.texts(css(".race p")) }
-
-fn reached(camp: Camp, seconds: F64, missing: [Part] = []) -> Checkpoint {
-  Checkpoint { ..checkpoint(camp, missing), arrival_ticks: ticks_in(seconds) }
-}
-
-fn by_way_of(take climb: Logbook, stop: Checkpoint) -> Logbook {
-  climb.earlier.push(stop)
-  climb
-}
 
 fn fastest() -> Logbook {
   by_way_of(finished(1, 870, 308.0), reached(:brink, 70.2, [:cage]))
@@ -30,24 +20,15 @@ fn heaviest() -> Logbook {
   by_way_of(finished(1, 1050, 580.0), reached(:brink, 99.0, [:battery]))
 }
 
-fn racing(climb: Logbook, heavy: Logbook, fast: Logbook) -> BrowserTab {
-  tab = blank_tab()
-  put_in_book(tab, heavy, fast)
-  save_elsewhere(tab, climb)
-  tab.visit("/")
-  tab.click(css(".title-screen > button"))
-  tab
-}
+fn records() -> Records { Records { heaviest: heaviest(), fastest: fastest() } }
 
 const weighed = "Your heaviest weighed 1,590 g here"
 
 test "the lines stay through a takeoff, R and a reload, and follow a new landing and the radio" {
   set_time_limit(120s)
-
-  // This checkpoint for Under the Scarp is on The Brink's pad, so a short flight arrives there.
-  below = Checkpoint { ..reached(:brink, 40.0), camp: :scarp }
-  climb = Logbook { ..by_way_of(logbook_at(reached(:brink, 62.9)), below), ticks: ticks_in(100.0) }
-  tab = racing(climb, heaviest(), fastest())
+  below = named_for(:scarp, reached(:brink, 40.0))
+  climb = by_way_of(logbook_at(reached(:brink, 62.9), seconds: 100.0), below)
+  tab = play_game(climb, records())
   ahead: List<Text> = ["8 s ahead of your fastest", weighed]
   expect lines(tab) == ahead
   hold(tab, "up", 1s)
@@ -75,18 +56,15 @@ test "each time is in whole seconds" {
     (70.9, "Level with your fastest"),
     (71.0, "1 s behind your fastest"),
   )
-  tab = racing(logbook_at(reached(:brink, seconds)), heaviest(), fastest())
+  tab = play_game(logbook_at(reached(:brink, seconds)), records())
   expect lines(tab) == [line, weighed]
 }
 
 test "an old record has no times, and says nothing at a camp that it skipped" {
   lava = reached(:lava, 120.0, [:battery, :solar_wing])
   record = without_clocks(by_way_of(finished(1, 980, 379.0), lava))
-  tab = racing(
-    by_way_of(logbook_at(reached(:lava, 90.0)), reached(:foothills, 9.0)),
-    record,
-    record,
-  )
+  climb = by_way_of(logbook_at(reached(:lava, 90.0)), reached(:foothills, 9.0))
+  tab = play_game(climb, held_by(record))
   expect lines(tab) == ["Your heaviest weighed 1,440 g here"]
   for camp in ["Lycus Foothills", "Base Camp"] {
     tab.press("c")
@@ -102,12 +80,12 @@ test "each line needs only its own record, and the first needs this climb's time
     (here, heaviest(), finished(1, 870, 308.0), weighed),
     (without_clocks(here), heaviest(), fastest(), weighed),
   )
-  expect lines(racing(climb, heavy, fast)) == [line]
+  expect lines(play_game(climb, Records { heaviest: heavy, fastest: fast })) == [line]
 }
 
 test "another mountain's records aren't raced" {
   record = by_way_of(finished(2, 870, 308.0), reached(:brink, 70.2))
-  tab = racing(logbook_at(reached(:brink, 62.9)), record, record)
+  tab = play_game(logbook_at(reached(:brink, 62.9)), held_by(record))
   expect lines(tab) == []
   put_in_book(tab, heaviest(), fastest())
   expect lines(tab).size == 2
@@ -134,7 +112,8 @@ fn shows_trail(tab: BrowserTab, above: F64) -> Bool {
 test "Fastest's route is a trail that belongs to no part, and goes when it's forgotten" {
   set_time_limit(120s)
   fast = passing(without_clocks(fastest()), 6.0)
-  tab = racing(logbook_at(checkpoint(:pangboche)), passing(heaviest(), 8.0), fast)
+  heavy = passing(heaviest(), 8.0)
+  tab = play_game(logbook_at(checkpoint(:pangboche)), Records { heaviest: heavy, fastest: fast })
   wait(4s)
   expect shows_trail(tab, 6.0) and not shows_trail(tab, 8.0)
   for part in ["Radio", "Camera", "Height gauge"] { leave(tab, part) }
@@ -150,7 +129,7 @@ test "a flight, and what its checkpoint restores, are the same with records as w
   set_time_limit(120s)
   ends = [1, 2].map(seed => {
     record = if seed == 1 { passing(fastest(), 6.0) } else { finished(2, 870, 308.0) }
-    tab = racing(logbook_at(reached(:lava, 60.0, [:battery, :cage])), record, record)
+    tab = play_game(logbook_at(reached(:lava, 60.0, [:battery, :cage])), held_by(record))
     hold(tab, "up", 1500ms)
     in_flight = readouts(tab)
     wait(5s)
@@ -167,12 +146,7 @@ test "a flight, and what its checkpoint restores, are the same with records as w
 // High over a drop, the view draws back to 0.64, and the craft's top is 9.4 units above the center.
 test "on a phone, both lines are clear of the craft at its highest, and of the other controls" {
   set_time_limit(120s)
-  tab = blank_tab()
-  tab.add_touch_screen()
-  put_in_book(tab, heaviest(), fastest())
-  save_elsewhere(tab, logbook_at(reached(:brink, 999.0)))
-  tab.visit("/")
-  tab.tap("Continue from The Brink")
+  tab = play_game(logbook_at(reached(:brink, 999.0)), records(), is_phone: true)
   for (width, height) in [(320, 568), (375, 553), (360, 640), (390, 844), (667, 375), (844, 390)] {
     tab.resize(width, height)
     craft_top = F64(height) / 2.0 - 9.4 * 0.64 * min(F64(height) / 38.0, F64(width) / 42.0)

@@ -1,6 +1,7 @@
 import test_tabs { css }
 import ../helpers {
-  blank_tab, finish, finished, last_hop, nearly, open_with, put_in_book, records_shown, save_key,
+  blank_tab, finish, finished, held_by, last_hop, nearly, open_game, play_game, put_in_book,
+  records_shown, save_key,
 }
 
 with test_tabs
@@ -24,8 +25,7 @@ test "each climb of mountain 42 takes just the records that it beats" {
 }
 
 test "a tab that slept through another's record doesn't replace it with a worse one" {
-  tab = open_with(nearly(finished(42, 980, 379.4)))
-  tab.click("Continue from Pangboche Crater")
+  tab = play_game(nearly(finished(42, 980, 379.4)))
   put_in_book(tab, finished(42, 1050, 580.0), finished(42, 1050, 580.0), is_heard: false)
   last_hop(tab)
   expect records_shown(tab)
@@ -40,9 +40,7 @@ test "a tab that slept through another's record doesn't replace it with a worse 
 const no_room = "This climb isn't in the summit book, because this browser has no room for it."
 
 test "with no room, the old records stay, and the climb can be added once there is some" {
-  tab = open_with(nearly(finished(42, 980, 379.4)))
-  put_in_book(tab, finished(42, 870, 400.0), finished(42, 870, 400.0))
-  tab.click("Continue from Pangboche Crater")
+  tab = play_game(nearly(finished(42, 980, 379.4)), held_by(finished(42, 870, 400.0)))
   tab.set_storage_full(true)
   last_hop(tab)
   expect tab.texts(css(".left-out p")) == [no_room]
@@ -60,7 +58,7 @@ test "with no room, the old records stay, and the climb can be added once there 
 }
 
 test "after a reload, the summit screen says that there's no room just if there's still none" {
-  tab = open_with(finished(42, 980, 379.0))
+  tab = open_game(finished(42, 980, 379.0))
   is_full = each(true, false)
   tab.set_storage_full(is_full)
   tab.click("See your summit picture")

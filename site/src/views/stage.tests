@@ -1,7 +1,7 @@
 // These read the picture itself. At rest in a 1280 by 800 window, a world unit is 800 / 38 pixels,
 // and the craft's middle is 6 units left of the center and 2.48 units below it.
 import test_tabs { BrowserTab, TestColor, css, wait }
-import ../helpers { checkpoint, hold, leave, logbook_at, readouts, resume_at }
+import ../helpers { checkpoint, hold, leave, logbook_at, play_from, readouts }
 import ../rules/climb { Checkpoint, Climb }
 import ../rules/craft { Controls }
 import ../rules/kit { Kit }
@@ -22,7 +22,7 @@ const settling_time = 4s
 fn is_green(color: TestColor) -> Bool { color.g > color.r + 40 }
 
 test "a part is drawn on the craft until it's left, and then on the ground" {
-  tab = resume_at(checkpoint(:foothills))
+  tab = play_from(checkpoint(:foothills))
   wait(settling_time)
   expect is_green(color_near_craft(tab, -0.97, 0.15))
     and not is_green(color_near_craft(tab, -2.7, -0.95))
@@ -33,7 +33,7 @@ test "a part is drawn on the craft until it's left, and then on the ground" {
 }
 
 test "a part that's left near the top of a cliff lies on the ledge, and not down the face" {
-  tab = resume_at(checkpoint(:frost, offset: -6.0))
+  tab = play_from(checkpoint(:frost, offset: -6.0))
   wait(settling_time)
   leave(tab, "Spare battery")
   wait(200ms)
@@ -47,7 +47,7 @@ fn shows_forecast(tab: BrowserTab) -> Bool {
 }
 
 test "the dotted forecast goes with the camera" {
-  tab = resume_at(checkpoint(:pangboche))
+  tab = play_from(checkpoint(:pangboche))
   wait(settling_time)
   expect shows_forecast(tab)
   leave(tab, "Camera")
@@ -62,7 +62,7 @@ test "the line leans with the key that's held" {
   line = outlook.forecast(climb, right) else panic("there's no line")
   dots = line.path[..4].map(point => point - climb.craft.position)
 
-  tab = resume_at(checkpoint(:pangboche))
+  tab = play_from(checkpoint(:pangboche))
   wait(settling_time)
   expect not dots.any(dot => is_green(color_near_craft(tab, dot.x, dot.y)))
   tab.key_down("right")
@@ -80,7 +80,7 @@ fn stripped_at_pangboche(percent: u16) -> BrowserTab {
 
 // The pause lets the view settle without the craft charging.
 fn settled_at(start: Checkpoint) -> BrowserTab {
-  tab = resume_at(start)
+  tab = play_from(start)
   tab.press("p")
   wait(settling_time)
   tab.click("Carry on")
@@ -116,7 +116,7 @@ fn shows_line_at(tab: BrowserTab, height: F64) -> Bool {
 }
 
 test "the dashed line is at the craft's reach, and rises when a part is left" {
-  tab = resume_at(checkpoint(:pangboche))
+  tab = play_from(checkpoint(:pangboche))
   wait(settling_time)
   heavy = outlook.reach(Kit(), 375.0)
   light = outlook.reach(checkpoint(:pangboche, [:cage]).kit, 375.0)
@@ -153,7 +153,7 @@ fn shows_arrow(tab: BrowserTab) -> Bool {
 }
 
 test "the arrow to the next camp goes with the radio" {
-  tab = resume_at(checkpoint(:pangboche))
+  tab = play_from(checkpoint(:pangboche))
   wait(settling_time)
   expect shows_arrow(tab)
   leave(tab, "Radio")
@@ -170,7 +170,7 @@ fn shows_beam(tab: BrowserTab) -> Bool {
 
 test "the beam to the ground goes with the height gauge" {
   for missing in [[Part.camera].list(), [Part.camera, Part.gauge].list()] {
-    tab = resume_at(checkpoint(:foothills, missing))
+    tab = play_from(checkpoint(:foothills, missing))
     wait(settling_time)
     hold(tab, "up", 2s)
     expect shows_beam(tab) == not missing.has(:gauge)

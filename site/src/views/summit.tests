@@ -1,5 +1,7 @@
 import test_tabs { BrowserTab, TestColor, becomes_true, css, wait }
-import ../helpers { checkpoint, finished, hold, logbook_at, open_with, readouts, retreat_to }
+import ../helpers {
+  checkpoint, finished, hold, logbook_at, named_for, play_from, play_game, readouts, retreat_to,
+}
 import ../rules/camp { Camp }
 import ../rules/climb { Climb, Logbook, Waypoint }
 import ../rules/craft { Controls }
@@ -29,9 +31,8 @@ fn finished_climb() -> BrowserTab {
 }
 
 fn picture_of(logbook: Logbook) -> BrowserTab {
-  tab = open_with(logbook)
+  tab = play_game(logbook)
   tab.set_frame_rate(4)
-  tab.click("See your summit picture")
   tab
 }
 
@@ -88,10 +89,7 @@ test "the picture can be saved" {
 
 test "the last hop ends the climb, and an earlier camp opens it again" {
   missing = [Part.battery, :solar_wing, :cage, :gauge, :camera, :radio, :front_leg]
-  var logbook = logbook_at(checkpoint(:summit, missing, offset: -16.0))
-  logbook.latest.camp = :pangboche
-  tab = open_with(logbook)
-  tab.click("Continue from Pangboche Crater")
+  tab = play_from(named_for(:pangboche, checkpoint(:summit, missing, offset: -16.0)))
   tab.key_down("up")
   hold(tab, "right", 1s)
   wait(5s)

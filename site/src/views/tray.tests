@@ -1,10 +1,10 @@
 import test_tabs { css, wait }
-import ../helpers { checkpoint, hold, leave, new_climb, readouts, resume_at }
+import ../helpers { checkpoint, hold, leave, play_from, play_game, readouts }
 
 with test_tabs
 
 test "the dialog says what leaving a part would do, and keeping it changes nothing" {
-  tab = new_climb()
+  tab = play_game()
   tab.click("Spare battery")
   expect tab.is_visible("You'll only be able to charge to 60%.")
 
@@ -15,7 +15,7 @@ test "the dialog says what leaving a part would do, and keeping it changes nothi
 }
 
 test "a part that's left takes its mass and its help with it at once" {
-  tab = resume_at(checkpoint(:lava))
+  tab = play_from(checkpoint(:lava))
   expect readouts(tab) == ["5.50 mi", "45%", "1,625 g", "1,800 g", "100%"]
   leave(tab, "Height gauge")
   leave(tab, "Spare battery")
@@ -25,7 +25,7 @@ test "a part that's left takes its mass and its help with it at once" {
 }
 
 test "in flight, the air and the lift that are shown are those at the craft's height" {
-  tab = new_climb()
+  tab = play_game()
   hold(tab, "up", 6s)
   figures = readouts(tab).map(
     text => text.replace(",", "").replace("%", "").cut(' ').0.to_float() else panic("not a number")
@@ -37,14 +37,14 @@ test "in flight, the air and the lift that are shown are those at the craft's he
 }
 
 test "a lighter craft can fly again where a heavier one had to hop" {
-  tab = resume_at(checkpoint(:lava, [:battery, :solar_wing]))
+  tab = play_from(checkpoint(:lava, [:battery, :solar_wing]))
   expect tab.is_visible("Too little lift to spare, so it hops")
   leave(tab, "Radio")
   expect tab.is_visible("Enough lift to fly")
 }
 
 test "parts can't be left in the air, and can again after landing" {
-  tab = new_climb()
+  tab = play_game()
   hold(tab, "up", 800ms)
   expect tab.is_disabled("Radio") and tab.is_visible("Land to leave a part")
   wait(4s)
@@ -52,7 +52,7 @@ test "parts can't be left in the air, and can again after landing" {
 }
 
 test "the craft charges while it rests in the sun, but not in the shade or while a dialog is open" {
-  sunny = resume_at(checkpoint(:foothills, [:solar_wing], spent: 60_000))
+  sunny = play_from(checkpoint(:foothills, [:solar_wing], spent: 60_000))
   sunny.click("Radio")
   wait(2s)
   expect readouts(sunny)[4] == "40%"
@@ -61,13 +61,13 @@ test "the craft charges while it rests in the sun, but not in the shade or while
   expect readouts(sunny)[4] == "61%" and sunny.is_visible("In sun")
   sunny.close()
 
-  shaded = resume_at(checkpoint(:brink, spent: 60_000, offset: -23.0))
+  shaded = play_from(checkpoint(:brink, spent: 60_000, offset: -23.0))
   wait(2s)
   expect readouts(shaded)[4] == "40%" and shaded.is_visible("In shade")
 }
 
 test "the bars show the lift, the mass and the charge" {
-  tab = resume_at(checkpoint(:brink, [:battery, :solar_wing], spent: 15_000, offset: -23.0))
+  tab = play_from(checkpoint(:brink, [:battery, :solar_wing], spent: 15_000, offset: -23.0))
   bar = tab.bounding_box(css(".lift .bar"))
   widths =
     tab.bounding_boxes(css(".level, .lost")).map(box => (100.0 * box.width / bar.width).round())
@@ -79,7 +79,7 @@ test "the bars show the lift, the mass and the charge" {
 }
 
 test "on a phone, where the parts have no names, the legs say which they are" {
-  tab = new_climb()
+  tab = play_game()
   expect tab.texts(css(".part .side")) == []
   (width, height) = each((360, 640), (844, 390))
   tab.resize(width, height)
