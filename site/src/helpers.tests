@@ -82,6 +82,15 @@ pub fn held_by(climb: Logbook) -> Records { Records { heaviest: climb, fastest: 
 
 pub fn ticks_in(seconds: F64) -> Size { (seconds * 120.0).round().to_int() else panic("no time") }
 
+// A climb to Frost Line by way of all eight camps. Its last two are in the shade below their pads,
+// where the charge stays as it was saved.
+pub fn eight_camps() -> Logbook {
+  var logbook = logbook_at(checkpoint(:frost, [:cage, :radio], spent: 50_000, offset: -15.0))
+  for camp in Camp.all[1..6] { logbook.earlier.push(checkpoint(camp)) }
+  logbook.earlier.push(checkpoint(:pits, [:cage], spent: 25_000, offset: -15.0))
+  logbook
+}
+
 // The keys and the format are written out here, so a game that changed them would fail its tests.
 pub const save_key = "thin-air-ascent"
 pub fn book_key(seed: Int) -> Text { "thin-air-ascent-book/{seed}" }
@@ -193,4 +202,22 @@ pub fn leave(tab: BrowserTab, part: Str) {
 pub fn retreat_to(tab: BrowserTab, camp: Str) {
   tab.click("Go back to {camp}")
   tab.click(css(".confirm button", text: "Go back"))
+}
+
+pub fn leave_ground(tab: BrowserTab) {
+  hold(tab, "up", 600ms)
+  wait(200ms)
+}
+
+// The toasts that are showing.
+pub fn notices(tab: BrowserTab) -> List<Text> { tab.texts(css(".toast > span")) }
+
+// Points at the corners of the flying buttons and of Pause, which fails if anything covers one.
+pub fn reach_controls(tab: BrowserTab) {
+  for button in ["Tilt left", "Tilt right", "Spin", "Pause and help"] {
+    box = tab.bounding_box(button)
+    for (x, y) in [(0.2, 0.2), (0.8, 0.2), (0.2, 0.8), (0.8, 0.8)] {
+      tab.point_at(button, x * box.width, y * box.height)
+    }
+  }
 }

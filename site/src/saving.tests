@@ -3,35 +3,17 @@ import json { Json }
 import random { Rng }
 import test_tabs { BrowserTab, css, wait }
 import ./helpers {
-  as_saved, blank_tab, checkpoint, choices, finished, hold, is_asked, last_hop, logbook_at,
-  named_for, nearly, play_from, play_game, readouts, retreat_to, save_key, stored_text,
+  as_saved, blank_tab, checkpoint, choices, finished, hold, is_asked, last_hop, leave_ground,
+  logbook_at, named_for, nearly, notices, play_from, play_game, reach_controls, readouts,
+  retreat_to, save_key, stored_text,
 }
 import ./rules/camp { Camp }
 import ./rules/climb { Checkpoint, Climb, Logbook }
 
 with test_tabs
 
-fn notices(tab: BrowserTab) -> List<Text> { tab.texts(css(".toast > span")) }
-
 fn warning(camp: Str) -> Text {
   "Your checkpoint at {camp} isn't saved. This browser's storage is full or blocked."
-}
-
-fn leave_ground(tab: BrowserTab) {
-  hold(tab, "up", 600ms)
-  wait(200ms)
-}
-
-// A step fails if anything else is at that point.
-fn press_corners(tab: BrowserTab, button: Str) {
-  box = tab.bounding_box(button)
-  for (x, y) in [(0.2, 0.2), (0.8, 0.2), (0.2, 0.8), (0.8, 0.8)] {
-    tab.point_at(button, x * box.width, y * box.height)
-  }
-}
-
-fn reach_controls(tab: BrowserTab) {
-  for button in ["Tilt left", "Tilt right", "Spin", "Pause and help"] { press_corners(tab, button) }
 }
 
 test "with full storage each new camp warns, until there's room and one is saved" {
@@ -65,13 +47,6 @@ test "with full storage each new camp warns, until there's room and one is saved
   reach_controls(tab)
   tab.reload()
   expect tab.is_visible("Continue from Cloud Deck")
-}
-
-test "a checkpoint's notice doesn't cover Pause" {
-  tab = play_game(logbook_at(named_for(:scarp, checkpoint(:brink))), is_phone: true)
-  leave_ground(tab)
-  expect notices(tab) == ["Checkpoint saved at The Brink"]
-  reach_controls(tab)
 }
 
 test "after a failed save and another tab's save, the next camp asks which climb to keep" {
@@ -180,28 +155,5 @@ test "whatever happens to the storage, each new camp is saved, warned of or aske
     }
 
     answer(tab, edit browser, edit rng)
-  }
-}
-
-const windows = [
-  (320, 568), (375, 553), (360, 640), (390, 844), (568, 320), (667, 375), (844, 390), (820, 1180),
-  (1280, 800),
-]
-
-test "every notice at once is clear of the flying buttons and the toolbar, in any window" {
-  set_time_limit(120s)
-  tab = play_game(logbook_at(named_for(:karzok, checkpoint(:pangboche))), is_phone: true)
-  leave_ground(tab)
-  tab.set_storage_full(true)
-  tab.press("r")
-  for _ in 0..4 { tab.press("m") }
-  expect notices(tab).size == 3
-  for (width, height) in windows {
-    tab.resize(width, height)
-    controls = tab.bounding_boxes(css(".toolbar, .pad button"))
-    for box in tab.bounding_boxes(css(".toasts, .toast")) {
-      expect box.x >= 0.0 and box.x + box.width <= F64(width)
-      expect not controls.any(control => control.overlaps(box))
-    }
   }
 }

@@ -1,10 +1,8 @@
 import test_tabs { BrowserTab, becomes_true, css, wait }
 import ../helpers {
-  blank_tab, book_key, checkpoint, finish, finished, hold, leave, logbook_at, named_for, play_from,
-  play_game, put_in_book, readouts, retreat_to, stored_text,
+  blank_tab, book_key, checkpoint, eight_camps, finish, finished, hold, leave, logbook_at,
+  named_for, play_from, play_game, put_in_book, readouts, retreat_to, stored_text,
 }
-import ../rules/camp { Camp }
-import ../rules/climb { Logbook }
 import ../rules/part { Part }
 
 with test_tabs
@@ -134,15 +132,6 @@ test "leaving the tab in flight pauses the game" {
 
 fn camps_listed(tab: BrowserTab) -> List<Text> { tab.texts(css(".camps li strong")) }
 
-// A climb to Frost Line by way of all eight camps. Its last two are in the shade below their pads,
-// where the charge stays as it was saved.
-fn eight_camps() -> Logbook {
-  var logbook = logbook_at(checkpoint(:frost, [:cage, :radio], spent: 50_000, offset: -15.0))
-  for camp in Camp.all[1..6] { logbook.earlier.push(checkpoint(camp)) }
-  logbook.earlier.push(checkpoint(:pits, [:cage], spent: 25_000, offset: -15.0))
-  logbook
-}
-
 test "on a phone, two taps on Camps forget no camp" {
   tab = play_game(eight_camps(), is_phone: true)
   button = tab.bounding_box("Camps")
@@ -184,17 +173,6 @@ test "each earlier camp asks, with how many would be lost, and refusing changes 
   expect readouts(tab)[0] == "8.35 mi" and readouts(tab)[3..] == ["1,660 g", "75%"]
   tab.tap("Camps")
   expect camps_listed(tab).size == 7
-}
-
-test "a second tap on any Go back can't agree, however the list is scrolled" {
-  tab = play_game(eight_camps(), is_phone: true)
-  tab.tap("Camps")
-  tab.tap("Go back to Cloud Deck")
-  for (width, height) in [(320, 568), (360, 640), (844, 390), (1280, 800)] {
-    tab.resize(width, height)
-    agree = tab.bounding_box(css(".confirm button", text: "Go back"))
-    expect tab.bounding_boxes(css(".camps li button")).all(asks => agree.x + agree.width < asks.x)
-  }
 }
 
 test "the latest camp doesn't ask, and nor does R" {

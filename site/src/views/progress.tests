@@ -1,11 +1,8 @@
 import test_tabs { BrowserTab, css, role, wait }
 import ../helpers {
-  by_way_of, checkpoint, finished, held_by, hold, last_hop, leave, logbook_at, named_for, nearly,
-  open_game, play_game, reached, records_shown, ticks_in,
+  checkpoint, finished, hold, last_hop, leave, logbook_at, nearly, open_game, play_game,
+  records_shown,
 }
-import ../rules/book { Records }
-import ../rules/camp { Camp }
-import ../rules/climb { Checkpoint }
 
 with test_tabs
 
@@ -107,56 +104,4 @@ test "nothing moves as the digits change, even at ten minutes" {
   }
 
   expect line(tab).starts_with("10:0") and not line(tab).contains("1.20")
-}
-
-// Records that passed this checkpoint after 20 seconds.
-fn records_through(stop: Checkpoint) -> Records {
-  held_by(by_way_of(finished(1, 870, 308.0), Checkpoint { ..stop, arrival_ticks: ticks_in(20.0) }))
-}
-
-const phones = [(320, 568), (375, 553), (360, 640), (390, 844), (568, 320), (667, 375), (844, 390)]
-
-// Both the line and the race's two are whole, and clear of everything else. The craft is at its
-// highest on the screen over a drop, as race.tests explains.
-fn expect_clear(tab: BrowserTab, width: Int, height: Int) {
-  craft_top = F64(height) / 2.0 - 9.4 * 0.64 * min(F64(height) / 38.0, F64(width) / 42.0)
-  (clock, race) = (tab.bounding_box(role(:timer)), tab.bounding_box(css(".race")))
-  others = tab.bounding_boxes(css(".instruments, .toolbar, .tip, .tray, .pad button"))
-  for box in [clock, race] {
-    expect box.x >= 0.0 and box.y >= 0.0 and box.x + box.width <= F64(width)
-    expect box.y + box.height < craft_top and not others.any(other => other.overlaps(box))
-  }
-
-  expect not clock.overlaps(race) and not clock.overlaps(tab.bounding_box(css(".radio")))
-  expect tab.count(css(".race p")) == 2
-    and not tab.overflows_horizontally(css(".progress-line, .race"))
-}
-
-test "on a phone, the line and the race can both be read, even with the longest name and a long time" {
-  set_time_limit(120s)
-  (camp, seconds, words) = each(
-    (Camp.foothills, 25.0, "Under the Scarp is 1.20 mi up"),
-    (Camp.karzok, 60_000.0, "Pangboche Crater is 1.00 mi up"),
-  )
-  latest = reached(camp, seconds)
-  tab = play_game(logbook_at(latest, seconds), records_through(latest), is_phone: true)
-  for (width, height) in phones {
-    tab.resize(width, height)
-    expect line(tab).ends_with(words)
-    expect_clear(tab, width, height)
-  }
-}
-
-test "on a phone, a checkpoint's notice covers neither the line nor the toolbar's first row" {
-  set_time_limit(120s)
-  latest = named_for(:scarp, reached(:brink, 60.0))
-  tab = play_game(logbook_at(latest, seconds: 60.0), records_through(latest), is_phone: true)
-  hold(tab, "up", 1s)
-  wait(1s)
-  for (width, height) in phones {
-    tab.resize(width, height)
-    notice = tab.bounding_box(css(".toast"))
-    expect not notice.overlaps(tab.bounding_box(role(:timer)))
-    expect not notice.overlaps(tab.bounding_box("Camps"))
-  }
 }

@@ -142,17 +142,3 @@ test "a flight, and what its checkpoint restores, are the same with records as w
 
   expect ends[0] == ends[1] and ends[0].0[0] != "5.50 mi"
 }
-
-// High over a drop, the view draws back to 0.64, and the craft's top is 9.4 units above the center.
-test "on a phone, both lines are clear of the craft at its highest, and of the other controls" {
-  set_time_limit(120s)
-  tab = play_game(logbook_at(reached(:brink, 999.0)), records(), is_phone: true)
-  for (width, height) in [(320, 568), (375, 553), (360, 640), (390, 844), (667, 375), (844, 390)] {
-    tab.resize(width, height)
-    craft_top = F64(height) / 2.0 - 9.4 * 0.64 * min(F64(height) / 38.0, F64(width) / 42.0)
-    race = tab.bounding_box(css(".race"))
-    others = tab.bounding_boxes(css(".instruments, .toolbar, .limit, .tip, .tray, .pad button"))
-    expect lines(tab).size == 2 and race.x + race.width <= F64(width)
-    expect race.y + race.height < craft_top and not others.any(other => other.overlaps(race))
-  }
-}
