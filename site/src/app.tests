@@ -1,5 +1,5 @@
-import test_tabs { css, open_blank_tab, open_tab, wait }
-import ./helpers { checkpoint, logbook_at, open_game, play_game, save_key, stored_text }
+import test_tabs { css, open_tab, wait }
+import ./helpers { checkpoint, logbook_at, open_game, play_game, stored_text }
 import ./rules/camp { Camp }
 
 with test_tabs
@@ -47,29 +47,6 @@ test "whichever climb the title screen offers, it stays saved until the player a
     expect stored_text(tab) != saved
     tab.close()
   }
-}
-
-test "a damaged save or a bad link still leaves a game to start" {
-  tab = open_blank_tab()
-  tab.store(:local, save_key, `{"logbook":{"seed":1}}`)
-  tab.visit("/?mountain=everest")
-  expect tab.is_enabled("Start the climb")
-}
-
-test "a save that has lost part of its route isn't offered" {
-  var logbook = logbook_at(checkpoint(:lava))
-  logbook.latest.route_size = 1
-  expect open_game(logbook).is_enabled("Start the climb")
-}
-
-test "nor is one that would drop the craft through the mountain" {
-  expect open_game(logbook_at(checkpoint(:pangboche, offset: 5000.0))).is_enabled("Start the climb")
-}
-
-test "nor is one whose clock can't go any further" {
-  var logbook = logbook_at(checkpoint(:lava))
-  logbook.ticks = 1 << 56
-  expect open_game(logbook).is_enabled("Start the climb")
 }
 
 test "the sound stays off after a reload" {

@@ -221,3 +221,11 @@ pub fn reach_controls(tab: BrowserTab) {
     }
   }
 }
+
+// What the title screen offers in a tab that's opened now.
+pub fn fresh_offer() -> List<Text> {
+  tab = open_game()
+  offer = tab.texts(css(".title-screen > button"))
+  tab.close()
+  offer
+}

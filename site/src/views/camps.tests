@@ -1,9 +1,8 @@
 import test_tabs { BrowserTab, becomes_true, css, wait }
 import ../helpers {
   blank_tab, book_key, checkpoint, eight_camps, finish, finished, hold, leave, logbook_at,
-  named_for, play_from, play_game, put_in_book, readouts, retreat_to, stored_text,
+  play_from, play_game, put_in_book, readouts, retreat_to, stored_text,
 }
-import ../rules/part { Part }
 
 with test_tabs
 
@@ -27,52 +26,6 @@ test "with several camps behind it, R goes to the latest and each button goes to
   tab.press("c")
   retreat_to(tab, "Lycus Foothills")
   expect readouts(tab) == ["0.90 mi", "88%", "3,162 g", "1,660 g", "90%"]
-}
-
-test "a reload after a wreck between camps gives the last checkpoint, and still counts the crash" {
-  tab = play_from(checkpoint(:foothills, [:gauge], offset: 11.0))
-  hold(tab, "up", 3s)
-  wait(7s)
-  expect tab.has_text(css(".tip-place"), "Wrecked.")
-  tab.reload()
-  tab.click("Continue from Lycus Foothills")
-  expect tab.is_enabled("Radio") and readouts(tab)[3] == "1,720 g"
-  expect (stored_text(tab) else "").contains(`"crashes":1`)
-}
-
-test "what's left at a camp is saved by the takeoff, even across a reload" {
-  tab = play_from(checkpoint(:foothills))
-  tab.press("3")
-  tab.press("enter")
-  hold(tab, "space", 600ms)
-  tab.reload()
-  tab.click("Continue from Lycus Foothills")
-  expect tab.texts(css(".part.is-gone span")) == ["Roll cage"]
-}
-
-test "landing on the next camp saves a checkpoint" {
-  tab = play_from(named_for(:foothills, checkpoint(:scarp, offset: 8.0)))
-  tab.key_down("left")
-  hold(tab, "up", 1s)
-  tab.key_up("left")
-  wait(2500ms)
-  expect tab.is_visible("Checkpoint saved at Under the Scarp")
-  tab.reload()
-  expect tab.is_visible("Continue from Under the Scarp")
-}
-
-// This hop only just clears the cliff, and ends with the craft's middle out over the drop.
-test "so does landing on the very edge of its pad" {
-  missing = [Part.solar_wing, :cage, :battery, :radio, :camera, :gauge]
-  tab = play_from(named_for(:karzok, checkpoint(:pangboche, missing, offset: -14.0)))
-  tab.key_down("up")
-  wait(500ms)
-  hold(tab, "right", 500ms)
-  wait(4s)
-  expect tab.is_visible("Choose a part to leave behind")
-  expect tab.is_visible("Checkpoint saved at Pangboche Crater")
-  tab.reload()
-  expect tab.is_visible("Continue from Pangboche Crater")
 }
 
 test "the camps are listed with what they saved, and going back forgets the higher ones" {

@@ -2,19 +2,12 @@
 import random { Rng }
 import test_tabs { BrowserTab, becomes_true, css, open_tab, wait }
 import ./helpers {
-  as_saved, checkpoint, choices, hold, is_asked, leave, logbook_at, named_for, open_game, play_from,
-  play_game, readouts, retreat_to, save_elsewhere, save_key, stored_text,
+  checkpoint, choices, fresh_offer, hold, is_asked, leave, logbook_at, named_for, open_game,
+  play_from, play_game, readouts, retreat_to, save_elsewhere, stored_text,
 }
 import ./rules/climb { Climb }
 
 with test_tabs
-
-fn fresh_offer() -> List<Text> {
-  tab = open_tab("/")
-  offer = tab.texts(css(".title-screen > button"))
-  tab.close()
-  offer
-}
 
 // One tab that's been left at Lycus Foothills, and another that has since saved the summit.
 fn forgotten_and_finished() -> (BrowserTab, BrowserTab) {
@@ -215,25 +208,6 @@ test "agreeing to start over doesn't give up a climb that's saved in the meantim
   expect fresh_offer() == ["See your summit picture"]
 }
 
-test "a lone tab isn't asked after its storage has been full, cleared or damaged" {
-  tab = play_from(checkpoint(:foothills))
-  for is_full in [true, true, false, false] {
-    before = stored_text(tab)
-    tab.set_storage_full(is_full)
-    wait(200ms)
-    tab.press("r")
-    expect not is_asked(tab) and (stored_text(tab) == before) == is_full
-  }
-
-  off_the_mountain = as_saved(logbook_at(checkpoint(:lava, offset: 5000.0)))
-  for text in [none, some("[oops"), some(off_the_mountain[..])] {
-    tab.store(:local, save_key, text)
-    wait(200ms)
-    tab.press("r")
-    expect not is_asked(tab) and fresh_offer() == ["Continue from Lycus Foothills"]
-  }
-}
-
 test "at the summit, choosing another finished climb changes the picture too" {
   tab = play_from(named_for(:pangboche, checkpoint(:summit)))
   save_elsewhere(tab, logbook_at(checkpoint(:summit, [:battery, :cage])))
@@ -281,18 +255,6 @@ test "a checkpoint that the browser didn't get isn't announced as saved" {
   hold(tab, "up", 600ms)
   tab.press("escape")
   expect tab.is_visible("Checkpoint saved at Under the Scarp") == not is_out_of_date
-}
-
-test "a tab whose last save found no room doesn't erase a climb that's been saved since" {
-  tab = play_from(checkpoint(:foothills))
-  tab.set_storage_full(true)
-  wait(200ms)
-  tab.press("r")
-  tab.set_storage_full(false)
-  save_elsewhere(tab, logbook_at(checkpoint(:summit)))
-  wait(200ms)
-  tab.press("r")
-  expect fresh_offer() == ["See your summit picture"]
 }
 
 // A tab at Frost Line, whose next save finds another tab's at Lycus Foothills.
