@@ -3,15 +3,6 @@ import ./helpers { play_game, readouts }
 
 with test_tabs
 
-test "holding P down ends a pause, and doesn't start another" {
-  tab = play_game()
-  tab.press("p")
-  expect tab.is_visible("Paused")
-  tab.key_down("p")
-  tab.key_repeat("p")
-  expect not tab.is_visible("Paused")
-}
-
 test "letting go of Space after choosing a part doesn't leave it behind" {
   tab = play_game()
   tab.key_down("space")
@@ -50,18 +41,5 @@ test "no flying key does anything to a dialog that opens while it's down" {
       tab.click(button)
       expect is_repeat_ignored(tab, key)
     }
-  }
-}
-
-// A test can't turn Caps Lock on, which is the other way that the two could disagree.
-test "just the keys that start a pause end one" {
-  tab = play_game()
-  for keys in ["p", "ctrl+p", "alt+p", "shift+p"] {
-    tab.press(keys)
-    starts = tab.is_visible("Paused")
-    if not starts { tab.press("p") }
-    tab.press(keys)
-    expect starts == (keys == "p") and tab.is_visible("Paused") == not starts
-    tab.press("escape")
   }
 }

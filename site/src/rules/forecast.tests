@@ -97,6 +97,18 @@ test "the line goes as soon as the camera is left" {
   expect forecast(climb, Controls {}) is none
 }
 
+test "in thick air, the line ends where the craft comes down, and needs the camera" {
+  var climb = Climb(1)
+  hold(edit climb, Controls { spins: true, steering: :left }, 200)
+  expected = forecast(climb, Controls {}) else panic("the camera is on board")
+  while climb.craft.stance == :flying { _ = climb.tick(Controls {}) }
+  expect expected.path.last() == feet(climb.craft) and expected.ending == :resting
+
+  expect climb.discard(:camera)
+  hold(edit climb, Controls { spins: true }, 200)
+  expect forecast(climb, Controls {}) is none
+}
+
 test "a long hop at Lava Falls is followed to its wreck on the ground" {
   for second in 0..60 {
     climb = settled(:lava, [:battery, :solar_wing], 60, ticks: second * 120)

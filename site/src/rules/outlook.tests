@@ -73,16 +73,3 @@ test "one who leaves nothing behind doesn't" {
   set_time_limit(120s)
   expect summit_grams(1, []) is none
 }
-
-test "the forecast ends where the craft comes down, and needs the camera" {
-  var climb = Climb(1)
-  for _ in 0..200 { _ = climb.tick(Controls { spins: true, steering: :left }) }
-  expected = forecast(climb, Controls {}) else panic("the camera is on board")
-  while climb.craft.stance == :flying { _ = climb.tick(Controls {}) }
-  expect expected.path.last() == climb.craft.position - Vector { y: 1.3 }
-    and expected.ending == :resting
-
-  expect climb.discard(:camera)
-  for _ in 0..200 { _ = climb.tick(spinning) }
-  expect forecast(climb, Controls {}) is none
-}

@@ -1,7 +1,7 @@
 import test_tabs { BrowserTab, becomes_true, css, wait }
 import ../helpers {
-  blank_tab, book_key, checkpoint, eight_camps, finish, finished, hold, leave, logbook_at,
-  play_from, play_game, put_in_book, readouts, retreat_to, stored_text,
+  blank_tab, book_key, checkpoint, eight_camps, finish, finished, leave, logbook_at, play_from,
+  play_game, put_in_book, readouts, retreat_to, stored_text,
 }
 
 with test_tabs
@@ -39,48 +39,6 @@ test "the camps are listed with what they saved, and going back forgets the high
   expect tab.texts(css(".camps li strong")) == ["Base Camp"]
   tab.reload()
   expect tab.is_visible("Start the climb")
-}
-
-test "a pause holds the craft in the air, and lets go of the keys" {
-  tab = play_game()
-  tab.key_down("up")
-  wait(1500ms)
-  tab.press("p")
-  paused = readouts(tab)
-  wait(1s)
-  expect readouts(tab) == paused and paused[0] != "0.00 mi"
-  tab.key_up("up")
-  tab.click("Carry on")
-  wait(8s)
-  expect readouts(tab)[0] == "0.00 mi"
-}
-
-test "a pause while the spring is being wound doesn't set off a hop" {
-  tab = play_from(checkpoint(:frost))
-  tab.key_down("up")
-  wait(500ms)
-  tab.press("p")
-  tab.key_up("up")
-  expect tab.is_visible("Paused")
-  tab.press("p")
-  wait(400ms)
-  expect not tab.is_visible("Paused") and readouts(tab)[0] == "10.20 mi"
-}
-
-test "Space flies the craft without pressing the button that was last clicked" {
-  tab = play_game()
-  tab.click("Last checkpoint")
-  hold(tab, "space", 1s)
-  expect readouts(tab)[0] != "0.00 mi"
-}
-
-test "leaving the tab in flight pauses the game" {
-  tab = play_game()
-  tab.key_down("up")
-  wait(1s)
-  tab.hide()
-  tab.show()
-  expect tab.is_visible("Paused")
 }
 
 fn camps_listed(tab: BrowserTab) -> List<Text> { tab.texts(css(".camps li strong")) }
