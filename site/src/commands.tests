@@ -1,5 +1,5 @@
-import test_tabs { BrowserTab }
-import ./helpers { play_game, readouts }
+import test_tabs { BrowserTab, css }
+import ./helpers { hold, play_game, readouts }
 
 with test_tabs
 
@@ -42,4 +42,25 @@ test "no flying key does anything to a dialog that opens while it's down" {
       expect is_repeat_ignored(tab, key)
     }
   }
+}
+
+test "a part's number offers to leave it, just while the craft has it and is at a stop" {
+  tab = play_game()
+  tab.press("3")
+  expect tab.texts(css(".discard :is(h2, p, dd)")) == [
+    "Leave the roll cage?",
+    "Hitting a cliff at half the speed will wreck the craft.",
+    "1,800 g → 1,660 g",
+    "4.8 mi → 5.4 mi",
+  ]
+  tab.press("enter")
+  expect readouts(tab)[3] == "1,660 g"
+  tab.press("3")
+  expect tab.count(css("dialog")) == 0
+  tab.press("r")
+  expect readouts(tab)[3] == "1,800 g"
+
+  hold(tab, "up", 1s)
+  tab.press("3")
+  expect tab.is_visible("Land to leave a part") and tab.count(css("dialog")) == 0
 }

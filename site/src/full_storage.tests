@@ -188,3 +188,31 @@ test "a tab whose last save found no room doesn't erase a climb that's been save
   tab.press("r")
   expect fresh_offer() == ["See your summit picture"]
 }
+
+test "the sound's switch still works, and says once that it isn't saved" {
+  tab = play_from(checkpoint(:scarp))
+  tab.set_storage_full(true)
+  for button in ["Turn the sound on", "Turn the sound off", "Turn the sound on"] {
+    tab.press("m")
+    wait(400ms)
+    expect tab.is_visible(button) and notices(tab) == ["The sound's setting isn't saved."]
+  }
+
+  tab.reload()
+  tab.click("Continue from Under the Scarp")
+  expect tab.is_visible("Turn the sound off")
+}
+
+test "the title screen offers a refused checkpoint, until another tab saves" {
+  tab = play_from(named_for(:scarp, checkpoint(:brink)))
+  tab.set_storage_full(true)
+  leave_ground(tab)
+  tab.press("c")
+  tab.click("Title screen")
+  expect tab.is_visible("Continue from The Brink") and notices(tab) == [warning("The Brink")]
+  tab.set_storage_full(false)
+  save_elsewhere(tab, logbook_at(checkpoint(:lava, [:battery, :solar_wing])))
+  tab.click("Continue from Lava Falls")
+  expect readouts(tab)[0] == "5.50 mi" and readouts(tab)[3] == "1,440 g"
+  expect not is_asked(tab) and notices(tab) == []
+}

@@ -1,6 +1,6 @@
 // The pause. leaving.tests has the one that comes of leaving the page.
-import test_tabs { wait }
-import ./helpers { checkpoint, play_from, play_game, readouts }
+import test_tabs { css, wait }
+import ./helpers { checkpoint, leave, play_from, play_game, readouts }
 
 with test_tabs
 
@@ -50,4 +50,17 @@ test "just the keys that start a pause end one" {
     expect starts == (keys == "p") and tab.is_visible("Paused") == not starts
     tab.press("escape")
   }
+}
+
+test "M, C and R do nothing in a pause" {
+  tab = play_game()
+  leave(tab, "Radio")
+  tab.press("p")
+  for key in ["m", "c", "r"] {
+    tab.press(key)
+    expect tab.is_visible("Paused") and tab.count(css(".camps")) == 0
+  }
+
+  tab.click("Carry on")
+  expect tab.is_visible("Turn the sound off") and readouts(tab)[3] == "1,750 g"
 }

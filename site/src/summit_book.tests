@@ -33,6 +33,23 @@ test "if there's no room for it then, it's entered the next time" {
   expect records_shown(tab) == both_new
 }
 
+test "if it's left to Add it, it doesn't come back by itself once it's been forgotten" {
+  tab = blank_tab()
+  save_elsewhere(tab, without_clocks(finished(1, 980, 379.0)))
+  tab.set_storage_full(true)
+  tab.visit("/")
+  tab.click("See your summit picture")
+  tab.click("Add it")
+  expect records_shown(tab) == [] and tab.has_text(css(".left-out"), "no room")
+  tab.set_storage_full(false)
+  tab.click("Add it")
+  expect records_shown(tab) == both_new
+  tab.store(:local, book_key(1), none)
+  tab.reload()
+  tab.click("See your summit picture")
+  expect records_shown(tab) == [] and tab.is_visible("Add it")
+}
+
 test "an old climb that isn't finished isn't entered" {
   tab = open_game(nearly(without_clocks(finished(1, 980, 379.0))))
   expect tab.stored_keys(:local) == [save_key]

@@ -17,6 +17,21 @@ test "a hard landing wrecks the craft, and Enter goes back to camp" {
   expect tab.is_enabled("Radio") and readouts(tab)[3] == "1,720 g"
 }
 
+test "hitting a cliff too fast has its own words, and a button back to the last camp" {
+  tab = play_from(checkpoint(:scarp))
+  tab.key_down("right")
+  hold(tab, "up", 7s)
+  expect tips(tab) == ["Wrecked. You hit the cliff too fast, so rise first and cross over after."]
+  expect tab.texts(css(".tip button")) == ["Back to Under the Scarp"]
+}
+
+test "Mission Control's briefing is for the stage that the craft is on" {
+  expect play_game().texts(css(".briefing"))
+    == ["Good morning, little one. Land on the lit pads, and we'll save your place."]
+  expect play_from(checkpoint(:lava)).texts(css(".briefing"))
+    == ["Gusts ahead. We won't take it personally, whatever you leave."]
+}
+
 const too_heavy = "Probably too heavy to reach Lava Falls. Leave a part behind."
 
 test "a craft that's too heavy is told so, until it's down to the limit" {
