@@ -10,6 +10,7 @@ import ./views/toolbar { HelpDialog, Toolbar }
 import ./game
 import ./input
 import ./rules/climb { Climb }
+import ./saving
 import ./sound
 import ./summit_book
 import ./views/instruments { Instruments }
@@ -23,7 +24,7 @@ import ./views/which_climb { WhichClimbDialog }
 
 // Nothing goes around the checks that are made for another tab's climb, or for its records.
 claim never uses Storage.set except [
-  game.save,
+  saving.save,
   sound.toggle,
   summit_book.enter,
   summit_book.check_room,
@@ -37,7 +38,7 @@ claim before summit_book.forget(_) { dialog.confirm returned true }
 claim before Climb.go_back_to(_, _) { dialog.confirm returned true }
 
 // A checkpoint is only said to be saved once it's been found in the browser.
-claim before toasts.show(_, kind, _) { kind != :success or game.is_in_browser returned true }
+claim before toasts.show(_, kind, _) { kind != :success or saving.is_in_browser returned true }
 
 view Page() {
   <main class="dark" on.keydown={press(event)} on.keyup={release(event)}>

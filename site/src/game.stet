@@ -1,82 +1,25 @@
 // The state of the game, and the things that a player can do to it.
-import json { Json }
 import router
-import storage
 import widgets/toasts
 import ./draw/paint { Pen }
 import ./draw/scene { Scene }
 import ./input
 import ./rules/advice { advice }
-import ./rules/climb { Climb, Logbook, Waypoint }
+import ./rules/climb { Climb, Waypoint }
 import ./rules/craft { Event }
 import ./rules/mountain { Seed }
 import ./rules/outlook
 import ./rules/part { Part }
 import ./rules/physics { tick_seconds }
 import ./rules/radio
+import ./saving
 import ./sound
 import ./summit_book
-
-data Saved is Json { logbook: Logbook? = none }
-
-type OutOfDate {}
-
-// A damaged save holds no climb.
-fn Saved.climb(self) -> Logbook? {
-  if @logbook is some(logbook) and logbook.is_sound() { logbook } else { none }
-}
-
-// `own` is the one climb that the caller is entitled to replace.
-fn Saved.replace(edit self, own: Logbook?, next: Logbook) {
-  claim if fails { identical(self, old self) } else { identical(@logbook, some(next)) }
-
-  // No other climb that could be played is ever lost.
-  claim if old @logbook is some(found) and found.is_sound() and found != own {
-    fails or found == next
-  }
-
-  // Nothing else is refused.
-  claim if fails {
-    old @logbook is some(found) and found.is_sound() and found != own and found != next
-  }
-
-  if @climb() is some(found) and found != own and found != next { fail OutOfDate {} }
-  @logbook = next
-}
-
-// A slot whose save has failed keeps that value, and stops hearing other tabs. So one slot writes,
-// and another says what the browser really has.
-live saved = storage.slot("thin-air-ascent", Saved {})
-live writer = storage.slot("thin-air-ascent", Saved {}, shows_notice: false)
-
-// The climb that the browser has, whichever tab saved it.
-pub live stored_climb = @saved.value.climb()
-
-// The save that this tab last wrote, carried on from or was told to replace. Before any of those,
-// it's the one that the page opened with.
-var own_save = @stored_climb
-
-// This tab's latest save, if the browser wouldn't keep it.
-var refused_save: Logbook? = none
-
-// A refused save can be carried on from in this tab, unless another tab has saved since.
-live latest_save = if @stored_climb is none or @stored_climb == @own_save {
-  @refused_save else @stored_climb
-} else {
-  @stored_climb
-}
-
-// The climb to offer on the title screen. One that hasn't got past base camp isn't worth offering.
-pub live saved_climb: Logbook? = if @latest_save is some(logbook) and logbook.latest.camp != :base {
-  logbook
-} else {
-  none
-}
 
 // The mountain that the title screen suggests, which a link can name.
 pub var suggested_seed = linked_seed() else random_seed()
 
-pub var climb = if @saved_climb is some(logbook) {
+pub var climb = if saving.offered is some(logbook) {
   Climb.resume(logbook)
 } else {
   Climb(@suggested_seed)
@@ -115,34 +58,30 @@ pub live race = if summit_book.book.mountains.get(@climb.mountain.seed) is some(
 
 task open_summit_book {
   summit_book.read_again()
-  if @stored_climb is some(logbook) and summit_book.is_due(logbook) { summit_book.enter(logbook) }
+  if saving.in_browser is some(logbook) and summit_book.is_due(logbook) {
+    summit_book.enter(logbook)
+  }
 }
 
 fn linked_seed() -> Seed? { Seed.of(try (try router.query("mountain")).to_int()) }
 pub fn random_seed() -> Seed { 1 + Random.below(99_999) }
 
-// `given_up` is the saved climb that the player agreed to lose, if they were asked.
-pub fn start(seed: Seed, given_up: Logbook?) {
-  if given_up is not none and given_up != @refused_save { @own_save = given_up }
+pub fn start(seed: Seed) {
   close_panel()
   play(Climb(seed))
   save()
 }
 
-// A tab that was asleep may not have heard of the latest save.
 pub fn resume() {
-  @saved.read_again()
-  logbook = @latest_save else return
+  logbook = saving.carry_on() else return
   close_panel()
-  if logbook != @refused_save { @refused_save = none }
-  @own_save = @stored_climb
   play(Climb.resume(logbook))
 }
 
 // This gives up just the climb that the question named, so it asks again if there's a newer one.
 pub fn keep_this_climb() {
   close_panel()
-  @own_save = @stored_climb
+  saving.give_up_browsers_climb()
   save()
 }
 
@@ -248,43 +187,13 @@ fn announce_camp() {
   if @climb.is_finished() { return sound.play(:summit) }
   sound.play(:camp)
   logbook = @climb.logbook()
-  if is_in_browser(logbook) {
+  if saving.is_in_browser(logbook) {
     toasts.show("Checkpoint saved at {logbook.latest.camp.label}", kind: :success, duration: 3s)
   }
 }
 
-fn is_in_browser(logbook: Logbook) -> Bool {
-  @saved.read_again()
-  @stored_climb == logbook
-}
-
 fn save() {
-  next = @climb.logbook()
-  @saved.read_again()
-  var contents = copy @saved.value
-  contents.replace(@own_save, next) catch OutOfDate(_) {
-    @refused_save = none
-    return open_panel(:which_climb)
-  }
-
-  @writer.set(contents)
-  if is_in_browser(next) {
-    @own_save = next
-    @refused_save = none
-  } else {
-    @refused_save = next
-  }
-}
-
-live unsaved_camp = @refused_save?.latest.camp
-
-// There's one warning for each camp, which stays until it's dismissed or is no longer true.
-task warn_of_unsaved_camp {
-  restart on @unsaved_camp
-
-  camp = @unsaved_camp else return
-  text = "Your checkpoint at {camp.label} isn't saved. This browser's storage is full or blocked."
-  _ = await toasts.show_with_button(text, "Dismiss", kind: :warning, duration: 0s)
+  saving.save(@climb.logbook()) catch saving.OutOfDate(_) { open_panel(:which_climb) }
 }
 
 pub fn draw(pen: Pen, width: F64, height: F64) {

@@ -3,12 +3,12 @@ import icons { Icon }
 import widgets/dialog
 import ../game
 import ../rules/mountain { Seed }
+import ../saving
 import ../summit_book
 
 // Starts a new climb, once the player has agreed to lose any that's on offer.
 pub fn ask_to_start(seed: Seed) {
-  offered = game.saved_climb
-  if offered is some(logbook) {
+  if saving.offered is some(logbook) {
     summit_book.read_again()
     detail = if summit_book.book.has(logbook) {
       "Your summit picture stays in the summit book."
@@ -21,9 +21,11 @@ pub fn ask_to_start(seed: Seed) {
     if not await dialog.confirm("Start a new climb?", detail: detail, accept: "Start over") {
       return
     }
+
+    saving.give_up(logbook)
   }
 
-  game.start(seed, offered)
+  game.start(seed)
 }
 
 pub view Title() {
@@ -36,7 +38,7 @@ pub view Title() {
       "The summit is 13.6 miles up, where there's too little air to fly. "
       "Your helicopter has nine parts that it could do without. Which will you still have at the top?"
     </p>
-    if game.saved_climb is some(logbook) {
+    if saving.offered is some(logbook) {
       <button class="primary large" autofocus on.click={game.resume()}>
         if logbook.latest.camp == :summit {
           "See your summit picture"
@@ -48,11 +50,11 @@ pub view Title() {
     <form on.submit={await ask_to_start(@seed else return)}>
       <button
         class="large"
-        class.primary={game.saved_climb is none}
-        autofocus={game.saved_climb is none}
+        class.primary={saving.offered is none}
+        autofocus={saving.offered is none}
         disabled={@seed is none}
       >
-        if game.saved_climb is none { "Start the climb" } else { "New climb" }
+        if saving.offered is none { "Start the climb" } else { "New climb" }
       </button>
       <div class="row">
         <label>"Mountain" <input inputmode="numeric" value={edit @seed}/></label>

@@ -2,6 +2,7 @@
 import ../game
 import ../rules/camp { Camp }
 import ../rules/mountain { Seed }
+import ../saving
 import ./panel { Panel }
 
 const question = "Which climb do you want to keep?"
@@ -11,13 +12,13 @@ pub view WhichClimbDialog() {
     <h2>{question}</h2>
     <p>"Another tab has saved a different climb, and this browser can only keep one."</p>
     <ul class="list">
-      if game.stored_climb is some(saved) {
+      if saving.in_browser is some(saved) {
         <Choice label="The saved climb" seed={saved.seed} camp={saved.latest.camp}/>
       }
       <Choice label="This one" seed={game.climb.mountain.seed} camp={game.climb.latest.camp}/>
     </ul>
     <footer on.keydown={ignore_space(event)} on.keyup={ignore_space(event)}>
-      <button autofocus disabled={game.stored_climb is none} on.click={game.resume()}>
+      <button autofocus disabled={saving.in_browser is none} on.click={game.resume()}>
         "Use the saved climb"
       </button>
       <button on.click={game.keep_this_climb()}>"Keep this one"</button>
