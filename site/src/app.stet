@@ -9,6 +9,7 @@ import ./views/notices { Radio, Tip }
 import ./views/toolbar { HelpDialog, Toolbar }
 import ./game
 import ./input
+import ./old_climbs
 import ./rules/climb { Climb }
 import ./saving
 import ./sound
@@ -29,6 +30,7 @@ claim never uses Storage.set except [
   summit_book.enter,
   summit_book.check_room,
   summit_book.forget,
+  old_climbs.mark,
 ]
 
 // Records are only forgotten when the player has agreed.

@@ -56,13 +56,6 @@ pub live race = if summit_book.book.mountains.get(@climb.mountain.seed) is some(
   radio.Race {}
 }
 
-task open_summit_book {
-  summit_book.read_again()
-  if saving.in_browser is some(logbook) and summit_book.is_due(logbook) {
-    summit_book.enter(logbook)
-  }
-}
-
 fn linked_seed() -> Seed? { Seed.of(try (try router.query("mountain")).to_int()) }
 pub fn random_seed() -> Seed { 1 + Random.below(99_999) }
 

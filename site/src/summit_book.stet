@@ -18,6 +18,8 @@ pub var without_room: Logbook? = none
 
 live other_tabs = storage.watch(key_prefix, on.outside_change: read_again())
 
+task read_at_start { read_again() }
+
 fn key_of(seed: Seed) -> Text { "{key_prefix}{seed}" }
 fn seed_in(key: Str) -> Seed? { Seed.of(try (try key.strip_prefix(key_prefix)).to_int()) }
 
@@ -41,25 +43,25 @@ pub fn read_again() {
 
 pub fn enter(climb: Logbook) {
   // It writes no other mountain's records, and removes nothing.
-  claim before Storage.set(_, key, text) {
-    text is not none and (key == key_of(climb.seed) or key == mark_of(climb))
-  }
+  claim before Storage.set(_, key, text) { text is not none and key == key_of(climb.seed) }
 
   // The climb is judged against what the browser has now, and only that verdict is written.
   claim before Book.verdict(_, _) { read_again called }
-  claim before Storage.set(_, key, text) {
-    key == mark_of(climb)
-      or (last Book.verdict(_, _) returned :takes(records) and text == records.text())
+  claim before Storage.set(_, _, text) {
+    last Book.verdict(_, _) returned :takes(records) and text == records.text()
   }
 
   read_again()
-
-  // The mark goes first, so an old climb that's been in the book never comes back by itself.
-  is_ready = not is_due(climb) or Storage.set(:local, mark_of(climb), "entered")
   :takes(records) = @book.verdict(climb) else return
-  is_written = is_ready and Storage.set(:local, key_of(climb.seed), records.text())
+  is_written = Storage.set(:local, key_of(climb.seed), records.text())
   @without_room = if is_written { none } else { some(climb) }
   read_again()
+}
+
+// For a caller that has found the browser too full to enter this climb.
+pub fn note_lack_of_room(climb: Logbook) {
+  read_again()
+  if @book.verdict(climb) is :takes(_) { @without_room = climb }
 }
 
 // Finds out whether there's room for a climb, without entering it. A full browser can't keep a note
@@ -81,13 +83,3 @@ pub fn forget(seed: Seed) {
   @without_room = none
   read_again()
 }
-
-// Whether this climb was finished before there was a book, and has yet to be entered. Only such a
-// climb has no clock at its summit.
-pub fn is_due(climb: Logbook) -> Bool {
-  climb.is_finished()
-    and climb.latest.arrival_ticks is none
-    and Storage.get(:local, mark_of(climb)) is none
-}
-
-fn mark_of(climb: Logbook) -> Text { "thin-air-ascent-old-climb/{climb.seed}/{climb.ticks}" }

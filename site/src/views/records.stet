@@ -1,5 +1,6 @@
 // The part of the summit screen that shows the mountain's records, and where this climb stands.
 import ../game
+import ../old_climbs
 import ../rules/book { Category, most_mountains }
 import ../rules/report
 import ../summit_book
@@ -12,6 +13,10 @@ pub view MountainRecords() {
     restart on summit_book.book.mountains.size
 
     summit_book.check_room(@climb)
+  }
+
+  fn add() {
+    if old_climbs.is_due(@climb) { old_climbs.enter(@climb) } else { summit_book.enter(@climb) }
   }
 
   <section class="records" aria-label="Records of mountain {@climb.seed}" tabindex="-1">
@@ -36,7 +41,7 @@ pub view MountainRecords() {
             "This climb would take a record, but isn't in the summit book."
           }
         </p>
-        <button class="small" on.click={summit_book.enter(@climb)}>"Add it"</button>
+        <button class="small" on.click={add()}>"Add it"</button>
       </div>
     }
   </section>
