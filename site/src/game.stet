@@ -1,16 +1,13 @@
 // The state of the game, and the things that a player can do to it.
 import router
 import widgets/toasts
-import ./draw/paint { Pen }
-import ./draw/scene { Scene }
 import ./input
 import ./rules/advice { advice }
-import ./rules/climb { Climb, Waypoint }
+import ./rules/climb { Climb }
 import ./rules/craft { Event }
 import ./rules/mountain { Seed }
 import ./rules/outlook
 import ./rules/part { Part }
-import ./rules/physics { tick_seconds }
 import ./rules/radio
 import ./saving
 import ./sound
@@ -33,11 +30,6 @@ pub var is_on_title = true
 // The game is paused while a panel is open.
 pub type Panel = discard(Part) | camps | help | which_climb | book
 pub var panel: Panel? = none
-
-var scene = Scene(@climb)
-
-// How far the clock is from the latest tick, which is at most half a tick either way.
-var unspent_seconds = 0.0
 
 pub live is_running = not @is_on_title and @panel is none and not @climb.is_finished()
 
@@ -82,7 +74,6 @@ fn play(take next: Climb) {
   summit_book.read_again()
   @climb = next
   @climbs_played += 1
-  @scene = Scene(@climb)
   @suggested_seed = @climb.mountain.seed
   @is_on_title = false
   input.release_all()
@@ -146,27 +137,15 @@ pub fn discard(part: Part) {
   if @climb.discard(part) { sound.play(:discard) }
 }
 
-pub fn advance(seconds: F64) {
-  @unspent_seconds += seconds
-  while @unspent_seconds >= tick_seconds / 2.0 {
-    @unspent_seconds -= tick_seconds
-    if @is_running { tick() }
-  }
-
-  @scene.advance(@climb, seconds, @is_on_title or @climb.is_finished())
-  if @is_running {
-    sound.run_rotors(@climb.craft.spin, physics.density(@climb.craft.height()))
-  }
-}
-
-fn tick() {
+// Moves the climb on by one tick, and returns what happened to the craft, if anything.
+pub fn tick() -> Event? {
   last_camp = @climb.latest.camp
-  event = @climb.tick(input.controls) else return
-  @scene.show(event, @climb)
+  event = try @climb.tick(input.controls)
   if cue_for(event) is some(cue) { sound.play(cue) }
   if event == :crashed or (@climb.camp() is not none and event is not :bumped(_)) { save() }
   if @climb.is_finished() { summit_book.enter(@climb.logbook()) }
   if @climb.latest.camp != last_camp { announce_camp() }
+  event
 }
 
 table cue_for(event: Event) -> sound.Cue? {
@@ -187,18 +166,4 @@ fn announce_camp() {
 
 fn save() {
   saving.save(@climb.logbook()) catch saving.OutOfDate(_) { open_panel(:which_climb) }
-}
-
-pub fn draw(pen: Pen, width: F64, height: F64) {
-  @scene.resize(width, height)
-  is_climbing = not @is_on_title and not @climb.is_finished()
-  seed = @climb.mountain.seed
-  raced: [Waypoint] = if is_climbing and summit_book.book.mountains.get(seed) is some(records) {
-    records.fastest.route
-  } else {
-    []
-  }
-
-  @scene.draw(pen, @climb, raced, if @is_running { @unspent_seconds } else { 0.0 })
-  if is_climbing { @scene.draw_guides(pen, @climb, input.controls) }
 }

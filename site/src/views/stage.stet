@@ -1,6 +1,6 @@
 // The canvas that fills the window, and the loop that runs the game on it.
 import browser
-import ../game
+import ../frames
 
 pub view Stage() {
   <canvas
@@ -18,14 +18,14 @@ fn run(canvas: HTMLCanvasElement) {
     now = await Window.next_frame()
 
     // A hidden tab gets no frames, so a long gap counts as a short one.
-    game.advance(min(now - last_frame, 100.0) / 1000.0)
+    frames.advance(min(now - last_frame, 100.0) / 1000.0)
     last_frame = now
 
     (width, height) = Window.size()
     sharpness = min(window.device_pixel_ratio, 2.0)
     fit(canvas, F64(width) * sharpness, F64(height) * sharpness)
     pen.set_transform(sharpness, 0, 0, sharpness, 0, 0)
-    game.draw(pen, F64(max(width, 1)), F64(max(height, 1)))
+    frames.draw(pen, F64(max(width, 1)), F64(max(height, 1)))
   }
 }
 
