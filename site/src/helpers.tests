@@ -229,3 +229,6 @@ pub fn fresh_offer() -> List<Text> {
   tab.close()
   offer
 }
+
+// The camps in the open list.
+pub fn camps_listed(tab: BrowserTab) -> List<Text> { tab.texts(css(".camps li strong")) }

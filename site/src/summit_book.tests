@@ -1,24 +1,8 @@
 import random
 import test_tabs { BrowserTab, css }
-import ./helpers {
-  blank_tab, book_key, finish, finished, last_hop, listed, nearly, open_game, play_game,
-}
+import ./helpers { finished, last_hop, listed, nearly, open_game, play_game }
 
 with test_tabs
-
-test "the question before a new climb only warns of a picture that isn't in the book" {
-  warning = "Your summit picture will be forgotten, so save it first if you want it."
-  tab = blank_tab()
-  finish(tab, finished(42, 980, 379.4))
-  tab.click("Climb again")
-  tab.click("New climb")
-  expect tab.is_visible("Your summit picture stays in the summit book.")
-  expect not tab.is_visible(warning)
-  tab.click("Cancel")
-  tab.store(:local, book_key(42), none, is_heard: false)
-  tab.click("New climb")
-  expect tab.is_visible(warning)
-}
 
 test "whichever order four open tabs finish in, the book has the best of their climbs" {
   set_time_limit(180s)

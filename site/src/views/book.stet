@@ -4,6 +4,7 @@ import icons { Icon }
 import extra/data_table
 import widgets/dialog
 import ../game
+import ../questions { ask_to_start }
 import ../rules/book { Category }
 import ../rules/climb { Climb }
 import ../rules/mountain { Seed }
@@ -11,7 +12,6 @@ import ../rules/report
 import ../summit_book
 import ./panel { Panel }
 import ./picture { Picture }
-import ./title { ask_to_start }
 
 data Row is fields.Fields { seed: Seed }
 

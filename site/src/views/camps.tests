@@ -1,8 +1,5 @@
-import test_tabs { BrowserTab, becomes_true, css, wait }
-import ../helpers {
-  blank_tab, book_key, checkpoint, eight_camps, finish, finished, leave, logbook_at, play_from,
-  play_game, put_in_book, readouts, retreat_to, stored_text,
-}
+import test_tabs { css }
+import ../helpers { checkpoint, leave, logbook_at, play_from, play_game, readouts, retreat_to }
 
 with test_tabs
 
@@ -39,100 +36,4 @@ test "the camps are listed with what they saved, and going back forgets the high
   expect tab.texts(css(".camps li strong")) == ["Base Camp"]
   tab.reload()
   expect tab.is_visible("Start the climb")
-}
-
-fn camps_listed(tab: BrowserTab) -> List<Text> { tab.texts(css(".camps li strong")) }
-
-test "on a phone, two taps on Camps forget no camp" {
-  tab = play_game(eight_camps(), is_phone: true)
-  button = tab.bounding_box("Camps")
-  tab.tap("Camps")
-  wait(600ms)
-  list = tab.bounding_box(css(".camps"))
-  (x, y) = (button.x + button.width / 2.0, button.y + button.height / 2.0)
-  tab.finger_down(css(".camps"), x - list.x, y - list.y)
-  tab.finger_up()
-  tab.reload()
-  expect tab.is_visible("Continue from Frost Line")
-  tab.tap("Continue from Frost Line")
-  tab.tap("Camps")
-  expect camps_listed(tab).size == 8
-}
-
-fn question(tab: BrowserTab) -> List<Text> { tab.texts(css(".confirm :is(h2, p)")) }
-
-test "each earlier camp asks, with how many would be lost, and refusing changes nothing" {
-  set_time_limit(120s)
-  tab = play_game(eight_camps(), is_phone: true)
-  saved = stored_text(tab)
-  tab.tap("Camps")
-  for (camp, lost) in [
-    ("Base Camp", "7 camps"), ("The Brink", "4 camps"), ("Collapse Pits", "1 camp"),
-  ] {
-    for refusal in ["enter", "escape"] {
-      tab.tap("Go back to {camp}")
-      expect question(tab) == ["Go back to {camp}?", "You'll lose {lost} above it."]
-      expect tab.is_focused("Cancel")
-      tab.press(refusal)
-      expect question(tab) == [] and camps_listed(tab).size == 8
-      expect readouts(tab)[3..] == ["1,610 g", "50%"]
-      expect stored_text(tab) == saved
-    }
-  }
-
-  retreat_to(tab, "Collapse Pits")
-  expect readouts(tab)[0] == "8.35 mi" and readouts(tab)[3..] == ["1,660 g", "75%"]
-  tab.tap("Camps")
-  expect camps_listed(tab).size == 7
-}
-
-test "the latest camp doesn't ask, and nor does R" {
-  tab = play_game(eight_camps(), is_phone: true)
-  leave(tab, "Camera")
-  if each(true, false) {
-    tab.press("r")
-  } else {
-    tab.tap("Camps")
-    tab.tap("Go back to Frost Line")
-  }
-
-  expect tab.count(css("dialog")) == 0 and readouts(tab)[3] == "1,610 g"
-  tab.tap("Camps")
-  expect camps_listed(tab).size == 8
-}
-
-test "the summit counts as a camp, and its picture is warned of just while it isn't in the book" {
-  set_time_limit(120s)
-  tab = blank_tab()
-  for seed in 2..=21 {
-    put_in_book(tab, finished(seed, 870, 308.0), finished(seed, 870, 308.0))
-  }
-
-  finish(tab, finished(1, 980, 379.4))
-  loss = "You'll lose 1 camp above it."
-  warning = "{loss} Your summit picture will be lost too, so save it first if you want it."
-  expect detail_at_summit(tab) == warning
-  tab.click("Save the picture")
-  expect becomes_true(5s, () => tab.downloads().size == 1)
-
-  tab.click("Summit book")
-  tab.click("Forget mountain 2")
-  tab.click(css(".confirm button", text: "Forget"))
-  tab.click("Close")
-  tab.click("Add it")
-  expect detail_at_summit(tab) == loss
-
-  // Another tab forgets this mountain, and this one doesn't hear.
-  tab.store(:local, book_key(1), none, is_heard: false)
-  expect detail_at_summit(tab) == warning
-}
-
-// Reads what going back to Pangboche Crater would cost, and refuses.
-fn detail_at_summit(tab: BrowserTab) -> Text {
-  tab.click("Try to carry more")
-  tab.click("Go back to Pangboche Crater")
-  detail = question(tab)[1]
-  tab.click("Cancel")
-  tab.click("Close")
-  detail
 }

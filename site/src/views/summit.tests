@@ -1,6 +1,6 @@
 import test_tabs { BrowserTab, TestColor, becomes_true, css, wait }
 import ../helpers {
-  checkpoint, finished, hold, logbook_at, named_for, play_from, play_game, readouts, retreat_to,
+  checkpoint, hold, logbook_at, named_for, play_from, play_game, readouts, retreat_to,
 }
 import ../rules/camp { Camp }
 import ../rules/climb { Climb, Logbook, Waypoint }
@@ -98,18 +98,6 @@ test "the last hop ends the climb, and an earlier camp opens it again" {
   tab.click("Try to carry more")
   retreat_to(tab, "Base Camp")
   expect readouts(tab)[3] == "1,800 g"
-}
-
-test "a new climb doesn't wipe the summit picture without asking" {
-  // This climb isn't in the summit book.
-  tab = picture_of(finished(1, 980, 379.0))
-  tab.click("Climb again")
-  tab.click("New climb")
-  expect tab.is_visible("Start a new climb?")
-  expect tab.is_visible("Your summit picture will be forgotten, so save it first if you want it.")
-  tab.click("Cancel")
-  tab.click("See your summit picture")
-  expect tab.is_visible("You reached the summit")
 }
 
 // The part to leave at each camp, from the foothills up to Pangboche Crater.

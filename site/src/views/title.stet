@@ -1,32 +1,9 @@
 // The first screen, which starts a climb or carries one on.
 import icons { Icon }
-import widgets/dialog
 import ../game
+import ../questions { ask_to_start }
 import ../rules/mountain { Seed }
 import ../saving
-import ../summit_book
-
-// Starts a new climb, once the player has agreed to lose any that's on offer.
-pub fn ask_to_start(seed: Seed) {
-  if saving.offered is some(logbook) {
-    summit_book.read_again()
-    detail = if summit_book.book.has(logbook) {
-      "Your summit picture stays in the summit book."
-    } else if logbook.latest.camp == :summit {
-      "Your summit picture will be forgotten, so save it first if you want it."
-    } else {
-      "Your climb to {logbook.latest.camp.label} will be forgotten."
-    }
-
-    if not await dialog.confirm("Start a new climb?", detail: detail, accept: "Start over") {
-      return
-    }
-
-    saving.give_up(logbook)
-  }
-
-  game.start(seed)
-}
 
 pub view Title() {
   var seed: Seed? = game.suggested_seed
