@@ -5,7 +5,8 @@ import widgets/tooltips
 import ./commands
 import ./views/book { BookDialog }
 import ./views/camps { CampsDialog }
-import ./views/notices { Radio, Tip }
+import ./views/radio { Radio }
+import ./views/tip { Tip }
 import ./views/toolbar { HelpDialog, Toolbar }
 import ./game
 import ./input

@@ -232,3 +232,5 @@ pub fn fresh_offer() -> List<Text> {
 
 // The camps in the open list.
 pub fn camps_listed(tab: BrowserTab) -> List<Text> { tab.texts(css(".camps li strong")) }
+
+pub fn tips(tab: BrowserTab) -> List<Text> { tab.texts(css(".tip p")) }

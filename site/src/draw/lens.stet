@@ -3,7 +3,7 @@ import ../rules/camp { Camp }
 import ../rules/climb { Climb }
 import ../rules/mountain { units_per_mile }
 import ../rules/vector { Vector }
-import ./paint { mix, progress }
+import ./paint { fraction, mix }
 
 // `focus` is the point of the world in the middle of the screen. The sizes are in CSS pixels.
 pub data Lens { focus: Vector, zoom: F64 = 1.0, width: F64 = 1280.0, height: F64 = 800.0 }
@@ -26,7 +26,7 @@ pub fn Lens.bottom(self) -> F64 { @focus.y - @height / 2.0 / @scale() }
 pub fn Lens.top(self) -> F64 { @focus.y + @height / 2.0 / @scale() }
 
 // How far up the mountain the view is, from 0 at base camp to 1 at the summit.
-pub fn Lens.altitude(self) -> F64 { progress(@focus.y, 4.0, Camp.summit.miles * units_per_mile) }
+pub fn Lens.altitude(self) -> F64 { fraction(@focus.y, 4.0, Camp.summit.miles * units_per_mile) }
 
 // The view looks a little uphill. It draws back when the ground is far below, or when there's a
 // tall cliff ahead, so that the place to land is in sight.
@@ -34,13 +34,13 @@ pub fn Lens.aimed_at(self, climb: Climb) -> Lens {
   craft = climb.craft
   drop = craft.position.y - climb.mountain.ground_at(craft.position.x)
   looming =
-    progress(climb.mountain.ground_at(craft.position.x + 40.0) - craft.position.y, 17.0, 34.0)
+    fraction(climb.mountain.ground_at(craft.position.x + 40.0) - craft.position.y, 17.0, 34.0)
   lead = Vector {
     x: (if @width > @height { 6.0 } else { 11.0 }) + 5.0 * looming,
     y: 3.0 + 8.0 * looming - min(drop * 0.4, 10.0),
   }
 
-  zoom = mix(1.0, 0.64, max(progress(drop, 7.0, 30.0), looming))
+  zoom = mix(1.0, 0.64, max(fraction(drop, 7.0, 30.0), looming))
   Lens { ..self, focus: craft.position + lead + craft.velocity * 0.3, zoom }
 }
 

@@ -32,7 +32,7 @@ pub fn ramp(codes: [Int], along: F64) -> Color {
 pub fn mix(from: F64, to: F64, amount: F64) -> F64 { from + (to - from) * amount }
 
 // How far a value has got from `low` to `high`, from 0 to 1.
-pub fn progress(value: F64, low: F64, high: F64) -> F64 {
+pub fn fraction(value: F64, low: F64, high: F64) -> F64 {
   ((value - low) / (high - low)).clamp(0.0, 1.0)
 }
 

@@ -4,7 +4,7 @@ import browser
 import ./land { rock_color }
 import ./lens { Lens }
 import ./paint {
-  Color, Pen, disc, glow, hex, line, mix, oval, polygon, progress, ramp, scatter, wander,
+  Color, Pen, disc, fraction, glow, hex, line, mix, oval, polygon, ramp, scatter, wander,
 }
 
 // The dusty air is butterscotch, and the sky turns black as the craft climbs out of it.
@@ -20,7 +20,7 @@ pub fn draw(pen: Pen, lens: Lens, seconds: F64) {
   pen.fill_style = air
   pen.fill_rect(0, 0, lens.width, lens.height)
 
-  stars(pen, lens.width, horizon + 80.0, progress(altitude, 0.35, 0.9), seconds)
+  stars(pen, lens.width, horizon + 80.0, fraction(altitude, 0.35, 0.9), seconds)
 
   // The sun is about in line with the shadows, so a cliff that shades the craft hides it.
   sun(pen, lens.width * 0.4 + lens.height * 0.5, lens.height * 0.12, altitude)
@@ -69,7 +69,7 @@ fn planet(pen: Pen, lens: Lens, horizon: F64) {
   })
 
   for (width, opacity) in [(70.0, 0.05), (44.0, 0.07), (24.0, 0.12), (12.0, 0.25), (5.0, 0.5)] {
-    line(pen, hex(0xffc9a0).css(opacity * progress(altitude, 0.25, 0.9)), width, edge)
+    line(pen, hex(0xffc9a0).css(opacity * fraction(altitude, 0.25, 0.9)), width, edge)
   }
 
   haze = ramp([0xe9b98b, 0xe0a47c, 0xdb9672], altitude)

@@ -1,9 +1,7 @@
-import test_tabs { BrowserTab, css, wait }
-import ../helpers { checkpoint, hold, leave, play_from, play_game, readouts }
+import test_tabs { css, wait }
+import ../helpers { checkpoint, hold, leave, play_from, play_game, readouts, tips }
 
 with test_tabs
-
-fn tips(tab: BrowserTab) -> List<Text> { tab.texts(css(".tip p")) }
 
 test "a hard landing wrecks the craft, and Enter goes back to camp" {
   tab = play_game()
@@ -23,39 +21,6 @@ test "hitting a cliff too fast has its own words, and a button back to the last 
   hold(tab, "up", 7s)
   expect tips(tab) == ["Wrecked. You hit the cliff too fast, so rise first and cross over after."]
   expect tab.texts(css(".tip button")) == ["Back to Under the Scarp"]
-}
-
-test "Mission Control's briefing is for the stage that the craft is on" {
-  expect play_game().texts(css(".briefing"))
-    == ["Good morning, little one. Land on the lit pads, and we'll save your place."]
-  expect play_from(checkpoint(:lava)).texts(css(".briefing"))
-    == ["Gusts ahead. We won't take it personally, whatever you leave."]
-}
-
-const too_heavy = "Probably too heavy to reach Lava Falls. Leave a part behind."
-
-test "a craft that's too heavy is told so, until it's down to the limit" {
-  tab = play_from(checkpoint(:brink))
-  expect tab.texts(css(".limit")) == ["Weigh 1,730 g or less for Lava Falls."]
-  expect tips(tab) == [too_heavy]
-  leave(tab, "Camera")
-  expect readouts(tab)[3] == "1,730 g" and tips(tab) == []
-}
-
-test "the limit and the warning both go with the radio, and come back with it" {
-  tab = play_from(checkpoint(:brink))
-  leave(tab, "Radio")
-  expect tab.texts(css(".radio")) == ["No signal"]
-  expect readouts(tab)[3] == "1,750 g" and tips(tab) == []
-  tab.press("r")
-  expect tab.texts(css(".limit")) == ["Weigh 1,730 g or less for Lava Falls."]
-  expect tips(tab) == [too_heavy]
-}
-
-test "the limit is for the batteries that the craft has now" {
-  tab = play_from(checkpoint(:brink))
-  leave(tab, "Spare battery")
-  expect tab.texts(css(".limit")) == ["Weigh 1,710 g or less for Lava Falls."]
 }
 
 test "the first hops come with a lesson" {
