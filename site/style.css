@@ -193,10 +193,12 @@ button.part {
 /* The first part is blank, so that a tip doesn't flash up when the craft only touches down. */
 @keyframes appear { 0%, 40% { opacity: 0 } }
 
-/* The summit. It waits a moment, so that the landing is seen before the picture covers it. */
+/* A summit picture with its words and buttons. It fills the window, at the summit or from the book. */
 
-.summit {
-  position: absolute;
+.picture-page {
+  /* The picture gets the height that the heading, the records and the buttons leave. */
+  --words-height: 12.5rem;
+
   inset: 0;
   display: grid;
   align-content: safe center;
@@ -205,14 +207,35 @@ button.part {
   overflow-y: auto;
   padding: 1rem;
   background: #0d0814;
-  animation: appear 2.6s;
 
   h1 { margin: 0; font-size: 1.5rem; color: inherit }
-  canvas { width: min(100%, max(100dvh - 12.5rem, 16rem) * 1.6); height: auto; border-radius: var(--radius); box-shadow: 0 0 0 1px rgb(255 244 230 / 0.18) }
+  canvas { width: min(100%, max(100dvh - var(--words-height), 16rem) * 1.6); height: auto; border-radius: var(--radius); box-shadow: 0 0 0 1px rgb(255 244 230 / 0.18) }
   footer { display: flex; flex-wrap: wrap; justify-content: center; gap: 0.5rem }
   p { margin: 0 0 0.4rem }
   ul { margin: 0; padding-left: 1.2rem; color: var(--faded) }
   li { margin: 0 }
+
+  /* "Add it" takes one more row. */
+  &:has(.left-out) { --words-height: 15rem }
+}
+
+/* The summit waits a moment, so that the landing is seen before the picture covers it. */
+.summit { position: absolute; animation: appear 2.6s }
+
+/* A record opens in a dialog, which has none of the frame that Stet's look would give it. */
+dialog.picture-page {
+  position: fixed;
+  width: auto;
+  height: auto;
+  max-width: none;
+  max-height: none;
+  margin: 0;
+  border: 0;
+  border-radius: 0;
+  animation: none;
+
+  > * { margin: 0 }
+  footer { padding: 0 }
 }
 
 .records {
@@ -226,8 +249,6 @@ button.part {
   .record, .left-out { display: flex; flex-wrap: wrap; align-items: baseline; justify-content: center; gap: 0.2rem 0.6rem }
   .left-out { width: 100%; color: var(--amber); text-align: center }
 }
-
-.summit:has(.left-out) canvas { max-width: calc(max(100dvh - 15rem, 16rem) * 1.6) }
 
 /* Where the picture is large enough to read, its words are repeated only for screen readers. */
 @media (min-width: 700px) and (min-height: 560px) {
@@ -271,9 +292,6 @@ dialog.book {
   button.record { color: var(--cream); font-variant-numeric: tabular-nums }
   button.record svg { color: var(--amber) }
 }
-
-/* A record's picture fills the window, as it did at the summit. */
-dialog.summit { position: fixed; width: auto; height: auto; max-width: none; max-height: none; margin: 0; border: 0; border-radius: 0; animation: none; > * { margin: 0 } footer { padding: 0 } }
 
 dialog.help { width: 33rem; ul { display: grid; gap: 0.5rem; padding: 0; list-style: none } li { margin: 0 } b { color: var(--amber) } }
 

@@ -102,7 +102,7 @@ view Actions(seed: Seed) {
 view RecordDialog(opened: Opened, on.close) {
   title = "{opened.category.label} on mountain {opened.climb.mountain.seed}"
 
-  <dialog.Dialog class="summit" aria-label={title} on.close={on.close()}>
+  <dialog.Dialog class="picture-page" aria-label={title} on.close={on.close()}>
     <h1>{title}</h1>
     <Picture id="record-poster" climb={opened.climb}>
       <button on.click={on.close()}>"Back to the book"</button>

@@ -4,7 +4,7 @@ import ./picture { Picture }
 import ./records { MountainRecords }
 
 pub view Summit() {
-  <section class="summit" aria-label="The summit">
+  <section class="summit picture-page" aria-label="The summit">
     <h1>"You reached the summit"</h1>
     <MountainRecords/>
     <Picture id="poster" climb={game.climb}>
