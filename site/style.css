@@ -1,5 +1,17 @@
 @import "stet/look";
 
+/*
+  Each part has all of its rules in one place, with those for other windows last. CSS can't name a
+  media query, so these four are written out wherever they're needed, and must be changed together.
+
+    small         (max-width: 700px), (max-height: 560px)
+    upright       (max-width: 700px) and (orientation: portrait)
+    on its side   (max-height: 560px) and (orientation: landscape)
+    touch         (any-pointer: coarse)
+
+  A window that's upright or on its side is small too. Any other query belongs to just one part.
+*/
+
 @palette { color: #f08a4b }
 
 html, body { height: 100%; overflow: hidden; overscroll-behavior: none; background: #1c1018 }
@@ -45,9 +57,50 @@ button.large { min-height: 3rem; padding-inline: 1.4rem; font-size: 1.05rem; fon
   label { display: flex; align-items: center; gap: 0.5rem; color: var(--faded) }
   input { width: 5.2rem }
   small { color: var(--faded) }
+
+  @media (orientation: portrait) {
+    align-content: safe end;
+    padding-bottom: 2.5rem;
+    background: linear-gradient(0deg, rgb(28 12 24 / 0.92), rgb(28 12 24 / 0.75) 50%, transparent 68%);
+  }
+}
+
+/* One more row would push the title over the craft, or off the screen. */
+.book-place {
+  @media (orientation: portrait) and (min-height: 600px), (orientation: landscape) and (max-height: 560px) {
+    position: absolute;
+    top: 0.75rem;
+    right: 0.75rem;
+  }
 }
 
 /* What lies over the picture during a climb */
+
+/* The race, the notices and the tray are placed beside other panels by these sizes. */
+:root {
+  --inset: 1rem;
+  --panel-gap: 0.75rem;
+  --instruments-width: 16.5rem;
+  --key-size: 4.5rem;
+  --key-gap: 0.6rem;
+  --spin-key-width: 6.5rem;
+
+  /* These heights and widths come of what's in a panel, so measure again if that changes. The
+     toolbar's are for a touch screen, where its four buttons are largest. */
+  --toolbar-height: 3.25rem;
+  --toolbar-width: 11.5rem;
+
+  @media (max-width: 700px), (max-height: 560px) {
+    --inset: 0.5rem;
+    --panel-gap: 0.4rem;
+    --instruments-width: 13.5rem;
+
+    /* These two are measured too. The instruments are half a gap below the clock's line. */
+    --clock-height: 1.23rem;
+    --instruments-height: 6.52rem;
+    --instruments-top: calc(var(--inset) + var(--clock-height) + var(--panel-gap) / 2);
+  }
+}
 
 .hud {
   position: absolute;
@@ -58,16 +111,38 @@ button.large { min-height: 3rem; padding-inline: 1.4rem; font-size: 1.05rem; fon
     "radio . ." minmax(0, 1fr)
     "tip tip tip" auto
     "tray tray tray" auto
-    / 16.5rem minmax(0, 1fr) auto;
+    / var(--instruments-width) minmax(0, 1fr) auto;
   align-items: start;
-  gap: 0.75rem;
-  padding: 1rem;
+  gap: var(--panel-gap);
+  padding: var(--inset);
   pointer-events: none;
   user-select: none;
   -webkit-user-select: none;
 
   button { pointer-events: auto }
   p { margin: 0 }
+
+  /* There's no room for the clock's line beside the instruments, so it goes above them. */
+  @media (max-width: 900px), (max-height: 560px) {
+    grid-template:
+      "progress progress toolbar" auto
+      "instruments . toolbar" auto
+      "radio . ." minmax(0, 1fr)
+      "tip tip tip" auto
+      "tray tray tray" auto
+      / var(--instruments-width) minmax(0, 1fr) auto;
+  }
+
+  @media (max-width: 700px) and (orientation: portrait) {
+    grid-template:
+      "progress progress" auto
+      "instruments toolbar" auto
+      "radio radio" minmax(0, 1fr)
+      "tip tip" auto
+      "tray tray" auto
+      "pad pad" auto
+      / minmax(0, 1fr) auto;
+  }
 }
 
 .glass { border: 1px solid rgb(255 244 230 / 0.14); border-radius: var(--radius); background: var(--glass) }
@@ -83,6 +158,14 @@ button.large { min-height: 3rem; padding-inline: 1.4rem; font-size: 1.05rem; fon
   white-space: nowrap;
 
   b { display: inline-block; min-width: 4.7ch; text-align: end }
+
+  @media (max-width: 700px), (max-height: 560px) {
+    margin-bottom: calc(var(--panel-gap) / -2);
+    padding: 0.1rem 0.7rem;
+    border-radius: 8px;
+    font-size: 0.76rem;
+    line-height: 1.2;
+  }
 }
 
 .instruments {
@@ -97,6 +180,17 @@ button.large { min-height: 3rem; padding-inline: 1.4rem; font-size: 1.05rem; fon
   .air { text-align: end }
   strong { font-size: 1.65rem; line-height: 1.15 }
   .is-gone strong { color: var(--faded); font-weight: 400; opacity: 0.7 }
+
+  /* They close up by as much as the clock's line takes, so the radio is no nearer the craft. */
+  @media (max-width: 700px), (max-height: 560px) {
+    gap: 0.2rem;
+    padding: 0.25rem 0.7rem 0.4rem;
+    line-height: 1.2;
+
+    strong { font-size: 1.1rem }
+    .headline p { display: block }
+    .eyebrow { font-size: 0.6rem; letter-spacing: 0.06em }
+  }
 }
 
 .meter {
@@ -117,6 +211,13 @@ button.large { min-height: 3rem; padding-inline: 1.4rem; font-size: 1.05rem; fon
   &.charge .level { background: var(--amber) }
   &.is-low .level { background: var(--coral) }
   &.is-low small { color: var(--coral) }
+
+  @media (max-width: 700px), (max-height: 560px) {
+    gap: 0.15rem;
+    font-size: 0.76rem;
+
+    small { font-size: 0.68rem }
+  }
 }
 
 .tray {
@@ -128,6 +229,18 @@ button.large { min-height: 3rem; padding-inline: 1.4rem; font-size: 1.05rem; fon
   h2 { margin-bottom: 0.45rem; color: var(--cream); text-align: center; text-shadow: 0 1px 4px #1c0e1a }
   .parts { display: grid; grid-template-columns: repeat(9, minmax(0, 1fr)); gap: 0.35rem }
   &.is-locked { opacity: 0.45 }
+
+  /* It sits between the flying buttons, and well clear of them. */
+  @media (any-pointer: coarse) {
+    --left-room: calc(2 * var(--key-size) + var(--key-gap) + 2.4rem);
+    --right-room: calc(var(--spin-key-width) + 2.5rem);
+
+    width: min(100% - var(--left-room) - var(--right-room), 56rem);
+    margin-left: calc(var(--left-room) - var(--right-room));
+  }
+
+  /* The flying buttons have a row of their own. */
+  @media (max-width: 700px) and (orientation: portrait) { width: 100%; margin-left: 0 }
 }
 
 button.part {
@@ -151,9 +264,40 @@ button.part {
   &.is-gone { border-style: dashed; background: rgb(28 14 26 / 0.35); color: var(--faded) }
   &.is-gone .emblem { opacity: 0.25; filter: grayscale(1) }
   &.is-gone kbd { display: none }
+
+  @media (any-pointer: coarse) { kbd { display: none } }
 }
 
-.toolbar { grid-area: toolbar; display: flex; gap: 0; padding: 0.2rem; button { color: var(--cream) } }
+/* Where the tray has no room for the parts' names, it has just their pictures and weights. */
+@media (max-width: 860px), (max-height: 560px), (any-pointer: coarse) and (max-width: 1200px) {
+  .tray {
+    h2 { margin-bottom: 0.25rem; font-size: 0.62rem }
+    .parts { gap: 0.2rem }
+  }
+
+  button.part {
+    padding: 0.3rem 0;
+    border-radius: 8px;
+    font-size: 0.66rem;
+
+    .emblem { width: 1.9rem; height: 1.9rem }
+    small { font-size: inherit }
+    span, kbd { display: none }
+    .side { display: block }
+    &:has(.side) .emblem { scale: 0.7; transform-origin: bottom }
+  }
+}
+
+.toolbar {
+  grid-area: toolbar;
+  display: flex;
+  gap: 0;
+  padding: 0.2rem;
+
+  button { color: var(--cream) }
+
+  @media (max-width: 700px) and (orientation: portrait) { display: grid; grid-template-columns: auto auto }
+}
 
 .radio {
   grid-area: radio;
@@ -165,12 +309,50 @@ button.part {
   .eyebrow { display: flex; align-items: center; gap: 0.4rem }
   .is-silent { color: var(--faded) }
   .limit { color: var(--faded) }
-  .race { display: flex; flex-wrap: wrap; gap: 0 0.7rem; color: var(--faded) }
-  .race:not(:has(p)) { display: none }
-  .race b { white-space: nowrap }
+  b { color: var(--cream) }
+
+  @media (max-width: 700px), (max-height: 560px) {
+    padding: 0.4rem 0.7rem;
+    font-size: 0.76rem;
+
+    .eyebrow { font-size: 0.6rem }
+  }
+
+  /* Here the race would reach down over the craft, so the briefing is kept only for screen readers. */
+  @media (max-height: 639px) and (orientation: portrait) {
+    &:has(.race p) .briefing { position: absolute; width: 1px; height: 1px; overflow: hidden; clip-path: inset(50%) }
+  }
+}
+
+/* The race is the radio's last row, except in a window that's on its side. */
+.race {
+  display: flex;
+  flex-wrap: wrap;
+  gap: 0 0.7rem;
+  color: var(--faded);
+
+  &:not(:has(p)) { display: none }
+  b { white-space: nowrap }
   .is-ahead { color: var(--mint) }
   .is-behind { color: var(--coral) }
-  b { color: var(--cream) }
+
+  @media (max-width: 700px) and (orientation: portrait) { font-size: 0.68rem }
+
+  /* The only room is under the clock's line, between the instruments and the toolbar. */
+  @media (max-height: 560px) and (orientation: landscape) {
+    --left-room: calc(var(--inset) + var(--instruments-width) + var(--panel-gap));
+    --right-room: calc(var(--inset) + var(--toolbar-width) + 1.5 * var(--panel-gap));
+
+    position: absolute;
+    top: var(--instruments-top);
+    left: var(--left-room);
+    flex-direction: column;
+    max-width: calc(100% - var(--left-room) - var(--right-room));
+    padding: 0.2rem 0.7rem;
+    border-radius: var(--radius);
+    background: var(--glass);
+    line-height: 1.15;
+  }
 }
 
 .tip-place { grid-area: tip; justify-self: center }
@@ -188,10 +370,28 @@ button.part {
 
   kbd { padding: 0.05rem 0.4rem; border: 0; border-radius: 5px; background: var(--cream); color: #1c0e1a; font-size: 0.95em; font-weight: 700 }
   &.is-urgent { border-color: var(--coral) }
+
+  @media (max-width: 700px), (max-height: 560px) { padding: 0.35rem 0.7rem; font-size: 0.82rem }
 }
 
 /* The first part is blank, so that a tip doesn't flash up when the craft only touches down. */
 @keyframes appear { 0%, 40% { opacity: 0 } }
+
+/* The flying buttons, which only a touch screen has. */
+.pad {
+  display: none;
+  grid-area: tip / 1 / -1 / -1;
+  align-self: end;
+  gap: var(--key-gap);
+
+  button { display: grid; place-items: center; width: var(--key-size); height: var(--key-size); border-radius: 50%; color: var(--cream); font-size: 1.8rem; touch-action: none; -webkit-touch-callout: none }
+  svg { width: 2rem; height: 2rem }
+  .key-spin { width: var(--spin-key-width); margin-left: auto; border-radius: 3rem }
+  .is-held { background: var(--amber); color: #1c0e1a }
+
+  @media (any-pointer: coarse) { display: flex }
+  @media (max-width: 700px) and (orientation: portrait) { grid-area: pad; padding: 0.3rem 0.3rem 0.6rem }
+}
 
 /* A summit picture with its words and buttons. It fills the window, at the summit or from the book. */
 
@@ -297,83 +497,32 @@ dialog.help { width: 33rem; ul { display: grid; gap: 0.5rem; padding: 0; list-st
 
 /* Notices hang below the toolbar, and end well above the flying buttons. */
 
-.toasts { --toasts-inset: 4.75rem 1rem auto auto }
-.toast { border-color: var(--mint); background: #26151f; color: var(--cream) }
-.toast[data-kind=warning] { border-color: var(--amber); .toast-dismiss { display: none } }
+.toasts {
+  --top: calc(var(--inset) + var(--toolbar-height) + var(--inset) / 2);
+  --toasts-inset: var(--top) var(--inset) auto auto;
 
-/* Touch screens */
+  @media (max-width: 700px), (max-height: 560px) { gap: 0.2rem }
 
-.pad {
-  display: none;
-  grid-area: tip / 1 / -1 / -1;
-  align-self: end;
-  gap: 0.6rem;
+  /* They're as wide as the window, so they hang just below the instruments too. */
+  @media (max-width: 700px) and (orientation: portrait) {
+    --top: calc(var(--instruments-top) + var(--instruments-height) + 0.05rem);
 
-  button { display: grid; place-items: center; width: 4.5rem; height: 4.5rem; border-radius: 50%; color: var(--cream); font-size: 1.8rem; touch-action: none; -webkit-touch-callout: none }
-  svg { width: 2rem; height: 2rem }
-  .key-spin { width: 6.5rem; margin-left: auto; border-radius: 3rem }
-  .is-held { background: var(--amber); color: #1c0e1a }
-}
-
-@media (any-pointer: coarse) {
-  .pad { display: flex }
-  .tray { width: min(100% - 21rem, 56rem); margin-left: 3rem }
-  button.part kbd, .toast kbd { display: none }
-}
-
-/* Small windows, either way up */
-
-@media (max-width: 860px), (max-height: 560px), (any-pointer: coarse) and (max-width: 1200px) {
-  button.part { padding: 0.3rem 0; font-size: 0.66rem; border-radius: 8px; .emblem { width: 1.9rem; height: 1.9rem } small { font-size: inherit } span, kbd { display: none } }
-  button.part:has(.side) { .side { display: block } .emblem { scale: 0.7; transform-origin: bottom } }
-  .tray .parts { gap: 0.2rem }
-  .tray h2 { margin-bottom: 0.25rem; font-size: 0.62rem }
-}
-
-/* There's no room for the clock's line beside the instruments, so it goes above them. */
-@media (max-width: 900px), (max-height: 560px) {
-  .hud {
-    grid-template-areas: "progress progress toolbar" "instruments . toolbar" "radio . ." "tip tip tip" "tray tray tray";
-    grid-template-rows: auto auto minmax(0, 1fr) auto auto;
+    width: calc(100vw - 2 * var(--inset));
   }
 }
 
-/* The instruments close up by as much as that line takes, so the radio is no nearer the craft. */
-@media (max-width: 700px), (max-height: 560px) {
-  .hud { grid-template-columns: 13.5rem minmax(0, 1fr) auto; gap: 0.4rem; padding: 0.5rem }
-  .progress-line { margin-bottom: -0.2rem; padding: 0.1rem 0.7rem; border-radius: 8px; font-size: 0.76rem; line-height: 1.2 }
-  .instruments { gap: 0.2rem; padding: 0.25rem 0.7rem 0.4rem; line-height: 1.2; strong { font-size: 1.1rem } .headline p { display: block } .eyebrow { font-size: 0.6rem; letter-spacing: 0.06em } }
-  .meter { font-size: 0.76rem; gap: 0.15rem; small { font-size: 0.68rem } }
-  .radio { padding: 0.4rem 0.7rem; font-size: 0.76rem; .eyebrow { font-size: 0.6rem } }
-  .tip { padding: 0.35rem 0.7rem; font-size: 0.82rem }
-  .toasts { --toasts-inset: 4rem 0.5rem auto auto; gap: 0.2rem }
-  .toast { gap: 0.4rem; padding: 0.2rem 0.3rem 0.2rem 0.7rem; font-size: 0.82rem; line-height: 1.2 }
-}
+.toast {
+  border-color: var(--mint);
+  background: #26151f;
+  color: var(--cream);
 
-@media (max-width: 700px) and (orientation: portrait) {
-  .hud { grid-template: "progress progress" auto "instruments toolbar" auto "radio radio" minmax(0, 1fr) "tip tip" auto "tray tray" auto "pad pad" auto / minmax(0, 1fr) auto }
-  .toolbar { display: grid; grid-template-columns: auto auto }
-  .toasts { --toasts-inset: 8.5rem 0.5rem auto auto; width: calc(100vw - 1rem) }
-  .tray { width: 100%; margin-left: 0 }
-  .pad { grid-area: pad; padding: 0.3rem 0.3rem 0.6rem }
-  .radio .race { font-size: 0.68rem }
-}
+  &[data-kind=warning] { border-color: var(--amber); .toast-dismiss { display: none } }
 
-/* Here the race would reach down over the craft, so it takes the briefing's place. */
-@media (max-height: 639px) and (orientation: portrait) {
-  .radio:has(.race p) .briefing { position: absolute; width: 1px; height: 1px; overflow: hidden; clip-path: inset(50%) }
-}
-
-/* On its side, a phone only has room for the race beside the instruments, under the clock's line. */
-@media (max-height: 560px) and (orientation: landscape) {
-  .radio .race { position: absolute; top: 1.93rem; left: 14.4rem; flex-direction: column; max-width: calc(100% - 27rem); padding: 0.2rem 0.7rem; line-height: 1.15; border-radius: var(--radius); background: var(--glass) }
-}
-
-/* One more row would push the title over the craft, or off the screen. */
-@media (orientation: portrait) and (min-height: 600px), (orientation: landscape) and (max-height: 560px) {
-  .book-place { position: absolute; top: 0.75rem; right: 0.75rem }
-}
-
-@media (orientation: portrait) {
-  .title-screen { align-content: safe end; padding-bottom: 2.5rem; background: linear-gradient(0deg, rgb(28 12 24 / 0.92), rgb(28 12 24 / 0.75) 50%, transparent 68%) }
+  @media (any-pointer: coarse) { kbd { display: none } }
+  @media (max-width: 700px), (max-height: 560px) {
+    gap: 0.4rem;
+    padding: 0.2rem 0.3rem 0.2rem 0.7rem;
+    font-size: 0.82rem;
+    line-height: 1.2;
+  }
 }
